@@ -1,0 +1,75 @@
+// A forager's round: she flies out, comes home, waits to be unloaded, and decides what to do next.
+part of hive
+
+const turns_per_scout = 20
+const recruits_per_dance = 2
+const turns_per_recruit = 3
+
+data Flight { lands_at: Int, trip: Trip }
+
+// The game opens as a scout comes home from each field.
+fn Hive.send_first_scouts(edit self) {
+  for order, flower in @fields.in_bloom(@now) {
+    @flights.push(Flight { lands_at: 1 + order, trip: @fields.visit(flower, @now, edit @rng) })
+  }
+}
+
+// Now and then a resting forager tries a field by herself, which is how new blooms are found.
+fn Hive.send_scout(edit self) {
+  flower = @rng.choice(@fields.in_bloom(@now)) else panic("the weed blooms all summer")
+  @rouse_nearest(door, flower)
+}
+
+// Sends the closest resting forager to a field. Those who have flowers of their own pay no heed.
+fn Hive.rouse_nearest(edit self, from: Place, flower: Flower) {
+  if hex.nearest(from, place => @comb.role_at(place) == :resting) is some(recruit) {
+    @comb.set_role(recruit, :leaving(flower))
+  }
+}
+
+// She can take off from beside the door, so nobody can block it by standing there.
+fn Hive.head_out(edit self, place: Place, flower: Flower) -> Place? {
+  if hex.distance(place, door) > 1 { return @step_toward(place, door) }
+
+  trip = @fields.visit(flower, @now, edit @rng)
+  @comb.leave(place)
+  @flights.push(Flight { lands_at: @now + trip.turns, trip })
+  none
+}
+
+fn Hive.land_foragers(edit self) {
+  now = @now
+  for landing in @flights.filter(flight => flight.lands_at <= now) {
+    place =
+      hex.nearest(door, spot => @comb.is_free(spot)) else panic("there are more cells than bees")
+    arrival = Arrival { landed_at: now, trip_turns: landing.trip.turns }
+    @comb.enter(place, Bee { role: :waiting(arrival), load: landing.trip.load })
+  }
+
+  @flights.retain(flight => flight.lands_at > now)
+}
+
+// The bee at `taker` unloads the forager at `giver`, who then makes up her mind.
+fn Hive.unload(edit self, giver: Place, taker: Place) -> Decision {
+  some(:waiting(arrival)) = @comb.role_at(giver) else panic("only a waiting forager is unloaded")
+  load = @comb.carried_at(giver) else panic("a waiting forager has a load")
+  decision = forager.decide(@now - arrival.landed_at, load.sweetness)
+  @comb.hand_over(giver, taker)
+  @comb.set_role(giver, match decision {
+    :dance =>
+      :dancing(Dance { flower: load.flower, turns_left: recruits_per_dance * turns_per_recruit })
+    :go_back => :leaving(load.flower)
+    :give_up => :resting
+  })
+
+  decision
+}
+
+fn Hive.dance(edit self, place: Place, dance: Dance) {
+  turns_left = dance.turns_left - 1
+  if turns_left % turns_per_recruit == 0 { @rouse_nearest(place, dance.flower) }
+  @comb.set_role(
+    place,
+    if turns_left > 0 { :dancing(Dance { ..dance, turns_left }) } else { :leaving(dance.flower) },
+  )
+}

@@ -1,0 +1,101 @@
+// The whole colony, one turn at a time.
+part foraging
+
+import random { Rng }
+import ./comb { Arrival, Bee, Comb, Dance, Role, door, floor_radius }
+import ./fields { Fields, Trip }
+import ./forager { Decision }
+import ./hex { Place }
+import ./nectar { Flower }
+import ./season { Turn, autumn }
+
+const forager_count = 14
+
+// A bee with nowhere to go takes a step about once in this many turns.
+const turns_per_idle_step = 3
+
+pub type Hive {
+  pub readonly comb: Comb,
+  pub readonly now: Turn = 0,
+  fields: Fields,
+  flights: List<Flight> = [],
+  rng: Rng,
+}
+
+pub fn Hive.new(seed: u64) -> Hive {
+  var hive = Hive.empty(seed)
+  hive.send_first_scouts()
+  hive.scatter(:resting, forager_count - hive.flights.size, door, floor_radius)
+  hive
+}
+
+fn Hive.empty(seed: u64) -> Hive {
+  var rng = random.new(seed)
+  fields = Fields.new(edit rng)
+  Hive { comb: Comb.new(), fields, rng }
+}
+
+fn Hive.scatter(edit self, role: Role, count: Size, center: Place, radius: Int) {
+  free = hex.places.filter(place => @comb.is_free(place) and hex.distance(place, center) <= radius)
+  for place in @rng.sample(free, count) { @comb.enter(place, Bee { role }) }
+}
+
+pub fn Hive.is_over(self) -> Bool { @now == autumn }
+
+fn Hive.pass_turn(edit self) {
+  require not @is_over()
+
+  @now += 1
+  @let_bees_act()
+  @land_foragers()
+  if @now % turns_per_scout == 0 { @send_scout() }
+}
+
+fn Hive.let_bees_act(edit self) {
+  // A bee who steps to a later place mustn't act again when the loop reaches it.
+  var stepped_to = Set<Place>()
+  for place in hex.places {
+    role = @comb.role_at(place) else continue
+    if stepped_to.has(place) { continue }
+
+    if @act(place, role) is some(next) {
+      @comb.move(place, next)
+      stepped_to.add(next)
+    }
+  }
+}
+
+// Does one bee's work for a turn, and returns where she steps to, if anywhere.
+fn Hive.act(edit self, place: Place, role: Role) -> Place? {
+  match role {
+    :player | :receiver | :nurse => none
+    :waiting(_) | :resting => @wander(place, door, floor_radius)
+    :leaving(flower) => @head_out(place, flower)
+    :dancing(dance) => {
+      @dance(place, dance)
+      none
+    }
+  }
+}
+
+// A bee with somewhere to go takes a clear step if there is one. Otherwise she goes around, or
+// pushes past anyone but the player.
+fn Hive.step_toward(edit self, from: Place, goal: Place) -> Place? {
+  remaining = hex.distance(from, goal)
+  ways = hex.neighbors(from)
+    .filter(way => hex.distance(way, goal) <= remaining and @comb.role_at(way) != :player)
+  clear_ways = ways.filter(way => hex.distance(way, goal) < remaining and @comb.is_free(way))
+  if @rng.choice(clear_ways) is some(clear) { return clear }
+
+  detour = try @rng.choice(ways)
+  if @comb.is_free(detour) or @rng.chance(0.5) { detour } else { none }
+}
+
+fn Hive.wander(edit self, from: Place, center: Place, radius: Int) -> Place? {
+  if hex.distance(from, center) > radius { return @step_toward(from, center) }
+  if @rng.below(turns_per_idle_step) != 0 { return none }
+
+  ways =
+    hex.neighbors(from).filter(way => @comb.is_free(way) and hex.distance(way, center) <= radius)
+  @rng.choice(ways)
+}
