@@ -1,8 +1,8 @@
 // The whole colony, one turn at a time.
-part foraging
+part foraging, housework
 
 import random { Rng }
-import ./comb { Arrival, Bee, Comb, Dance, Role, door, floor_radius }
+import ./comb { Arrival, Bee, Comb, Dance, Role, door, floor_radius, nest }
 import ./fields { Fields, Trip }
 import ./forager { Decision }
 import ./hex { Place }
@@ -10,6 +10,11 @@ import ./nectar { Flower }
 import ./season { Turn, autumn }
 
 const forager_count = 14
+const receiver_count = 3
+const nurse_count = 18
+
+// How far nurses stray from the nest.
+const nursing_radius = 5
 
 // A bee with nowhere to go takes a step about once in this many turns.
 const turns_per_idle_step = 3
@@ -26,6 +31,8 @@ pub fn Hive.new(seed: u64) -> Hive {
   var hive = Hive.empty(seed)
   hive.send_first_scouts()
   hive.scatter(:resting, forager_count - hive.flights.size, door, floor_radius)
+  hive.scatter(:receiver, receiver_count, door, floor_radius + 1)
+  hive.scatter(:nurse, nurse_count, nest, nursing_radius)
   hive
 }
 
@@ -49,6 +56,7 @@ fn Hive.pass_turn(edit self) {
   @let_bees_act()
   @land_foragers()
   if @now % turns_per_scout == 0 { @send_scout() }
+  if @now % turns_per_meal == 0 { @feed() }
 }
 
 fn Hive.let_bees_act(edit self) {
@@ -68,7 +76,9 @@ fn Hive.let_bees_act(edit self) {
 // Does one bee's work for a turn, and returns where she steps to, if anywhere.
 fn Hive.act(edit self, place: Place, role: Role) -> Place? {
   match role {
-    :player | :receiver | :nurse => none
+    :player => none
+    :receiver => @work_as_receiver(place)
+    :nurse => @wander(place, nest, nursing_radius)
     :waiting(_) | :resting => @wander(place, door, floor_radius)
     :leaving(flower) => @head_out(place, flower)
     :dancing(dance) => {

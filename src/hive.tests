@@ -67,3 +67,39 @@ test "with no dance to follow, a scout sets out now and then" {
   hive.pass_turns(2 * turns_per_scout)
   expect hive.count(role => role is :resting) == 3
 }
+
+fn Hive.fill(edit self, cell: Place, load: Load) {
+  @comb.enter(cell, Bee { role: :receiver, load })
+  if @comb.has_room(cell) { @comb.store(cell) }
+  @comb.leave(cell)
+}
+
+test "another receiver unloads a forager only once she trembles, and then stores the load" {
+  var hive = hive_with_forager(0, linden(2))
+  hive.comb.enter(hex.at(2, 2), Bee { role: :receiver })
+  hive.pass_turns(forager.tremble_wait - 1)
+  expect hive.count(role => role is :waiting(_)) == 1
+
+  hive.pass_turns(14)
+  expect hive.comb.spots.count(spot => spot.stored?.flower == :linden) == 1
+  expect hive.comb.drops_in_cells() + hive.comb.drops_eaten == 5
+}
+
+test "the colony eats from the cell that's closest to the brood" {
+  var hive = Hive.empty(1)
+  hive.fill(hex.at(5, 0), linden(3))
+  hive.fill(hex.at(10, 3), linden(3))
+  hive.pass_turns(2 * turns_per_meal)
+  expect hive.comb.spots[hex.at(10, 3)].stored?.drops == 3 and hive.comb.drops_eaten == 2
+}
+
+test "on a full comb, a receiver keeps her load until a cell is eaten empty" {
+  var hive = Hive.empty(1)
+  for cell in hex.places.filter(place => Comb.new().has_room(place)) { hive.fill(cell, linden(3)) }
+  hive.comb.enter(taker, Bee { role: :receiver, load: linden(9) })
+  hive.pass_turns(5 * turns_per_meal)
+  expect hive.comb.drops_in_bees() == 5
+
+  hive.pass_turns(10)
+  expect hive.comb.drops_in_bees() == 0
+}
