@@ -49,6 +49,12 @@ fn Hive.land_foragers(edit self) {
   @flights.retain(flight => flight.lands_at > now)
 }
 
+// She holds still beside the player, so that a load that's been tasted can also be taken.
+fn Hive.look_for_receiver(edit self, place: Place) -> Place? {
+  if hex.neighbors(place).any(next => @comb.role_at(next) == :player) { return none }
+  @wander(place, door, floor_radius)
+}
+
 // The bee at `taker` unloads the forager at `giver`, who then makes up her mind.
 fn Hive.unload(edit self, giver: Place, taker: Place) -> Decision {
   some(:waiting(arrival)) = @comb.role_at(giver) else panic("only a waiting forager is unloaded")

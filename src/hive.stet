@@ -1,12 +1,12 @@
 // The whole colony, one turn at a time.
-part foraging, housework
+part foraging, housework, player
 
 import random { Rng }
 import ./comb { Arrival, Bee, Comb, Dance, Role, door, floor_radius, nest }
 import ./fields { Fields, Trip }
 import ./forager { Decision }
-import ./hex { Place }
-import ./nectar { Flower }
+import ./hex { Direction, Place }
+import ./nectar { Flower, Load }
 import ./season { Turn, autumn }
 
 const forager_count = 14
@@ -29,6 +29,7 @@ pub type Hive {
 
 pub fn Hive.new(seed: u64) -> Hive {
   var hive = Hive.empty(seed)
+  hive.comb.enter(hex.at(1, 3), Bee { role: :player })
   hive.send_first_scouts()
   hive.scatter(:resting, forager_count - hive.flights.size, door, floor_radius)
   hive.scatter(:receiver, receiver_count, door, floor_radius + 1)
@@ -79,7 +80,8 @@ fn Hive.act(edit self, place: Place, role: Role) -> Place? {
     :player => none
     :receiver => @work_as_receiver(place)
     :nurse => @wander(place, nest, nursing_radius)
-    :waiting(_) | :resting => @wander(place, door, floor_radius)
+    :waiting(_) => @look_for_receiver(place)
+    :resting => @wander(place, door, floor_radius)
     :leaving(flower) => @head_out(place, flower)
     :dancing(dance) => {
       @dance(place, dance)

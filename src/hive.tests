@@ -1,4 +1,4 @@
-import ./nectar { Load, Sweetness }
+import ./nectar { Sweetness }
 
 const giver = hex.at(2, 3)
 const taker = hex.at(3, 3)
@@ -102,4 +102,66 @@ test "on a full comb, a receiver keeps her load until a cell is eaten empty" {
 
   hive.pass_turns(10)
   expect hive.comb.drops_in_bees() == 0
+}
+
+test "the player tastes a load, takes it, and carries it to an empty cell" {
+  var hive = hive_with_forager(0, linden(7))
+  expect hive.play(:taste) == :tasted and hive.comb.carried_at(giver) == linden(7)
+  expect hive.play(:unload(giver)) == :unloaded(linden(7), :dance)
+  expect hive.play(:walk(:right)) == :walked
+  expect hive.play(:store) fails :on_floor
+  expect hive.play(:walk(:right)) == :walked
+  expect hive.play(:store) == :stored(linden(7))
+  expect hive.now == 5 and hive.comb.honey() == 35
+}
+
+test "squeezing past a bee takes two turns" {
+  var hive = hive_with_forager(0, linden(7))
+  expect hive.play(:walk(:left)) == :squeezed_past and hive.now == 2 and hive.player() == giver
+}
+
+test "autumn cuts a squeeze short, and ends the game" {
+  var hive = hive_with_forager(autumn - 1, linden(7))
+  expect hive.play(:walk(:left)) == :squeezed_past and hive.is_over()
+  expect hive.play(:wait) fails :season_over
+}
+
+test "what can't be done is refused, with its reason" {
+  var hive = hive_with_forager(0, linden(7))
+  expect hive.play(:store) fails :not_laden
+  expect hive.play(:unload(hex.at(4, 3))) fails :no_forager
+
+  hive.comb.move(taker, door)
+  expect hive.play(:walk(:left)) fails :edge
+  expect hive.play(:taste) fails :no_forager
+  expect hive.play(:unload(giver)) fails :no_forager
+
+  hive.comb.leave(door)
+  hive.comb.enter(taker, Bee { role: :player, load: linden(1) })
+  expect hive.play(:unload(giver)) fails :already_laden
+
+  hive.comb.move(taker, nest)
+  expect hive.play(:store) fails :on_brood
+
+  hive.fill(hex.at(5, 3), linden(3))
+  hive.comb.move(nest, hex.at(5, 3))
+  expect hive.play(:store) fails :cell_in_use
+}
+
+test "a waiting forager stays beside the player" {
+  var hive = hive_with_forager(0, linden(7))
+  for _ in 0..30 {
+    expect hive.play(:wait) == :waited and hive.comb.carried_at(giver) == linden(7)
+  }
+}
+
+fn is_forager(role: Role) -> Bool { not (role is :player | :receiver | :nurse) }
+
+test "whatever the player does, no bee is lost or made" (seed: u64, actions: List<Action>) {
+  var hive = Hive.new(seed)
+  for action in actions {
+    _ = hive.play(action) catch Refusal(_) { continue }
+    expect hive.count(role => is_forager(role)) + hive.flights.size == forager_count
+    expect hive.count(role => not is_forager(role)) == 1 + receiver_count + nurse_count
+  }
 }

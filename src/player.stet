@@ -1,0 +1,94 @@
+// What the player can do. Each action takes time, in which the rest of the colony carries on.
+part of hive
+
+pub const squeeze_turns = 2
+
+pub type Action = walk(Direction) | wait | taste | unload(Place) | store
+
+// What came of an action.
+pub type Deed = walked | squeezed_past | waited | tasted | unloaded(Load, Decision) | stored(Load)
+
+pub table Refusal | message: Str {
+  season_over     | "Autumn has come."
+  edge            | "The comb ends here."
+  no_forager      | "No forager is waiting beside you."
+  already_laden   | "You're full. Store your load in an empty cell first."
+  not_laden       | "You have nothing to store."
+  on_floor        | "The dance floor is kept clear. Empty cells lie to the right."
+  on_brood        | "A larva lives in this cell."
+  cell_in_use     | "This cell already holds nectar."
+}
+
+pub fn Hive.player(self) -> Place {
+  hex.places.first_where(place => @comb.role_at(place) == :player)
+    else panic("the player never leaves")
+}
+
+pub fn Hive.play(edit self, action: Action) -> Deed {
+  // A mistaken key costs nothing, and nothing changes once autumn has come.
+  claim if fails { identical(self, old self) }
+  claim if old @now == autumn { fails }
+
+  if @is_over() { fail Refusal.season_over }
+
+  deed: Deed = match action {
+    :walk(direction) => @walk(direction)
+    :wait => :waited
+    :taste => @taste()
+    :unload(giver) => @receive_from(giver)
+    :store => @store()
+  }
+
+  turns = if deed is :squeezed_past { squeeze_turns } else { 1 }
+  for _ in 0..min(turns, autumn - @now) { @pass_turn() }
+
+  deed
+}
+
+fn Hive.walk(edit self, direction: Direction) -> Deed {
+  here = @player()
+  next = hex.step(here, direction) else fail Refusal.edge
+  is_clear = @comb.is_free(next)
+  @comb.move(here, next)
+  if is_clear { :walked } else { :squeezed_past }
+}
+
+// A taste is only a touch of the tongue, and takes none of the load.
+fn Hive.taste(edit self) -> Deed {
+  offers = hex.neighbors(@player()).filter_map(place => {
+    if @comb.role_at(place) is some(:waiting(arrival)) { (place, arrival) } else { none }
+  })
+
+  if offers.is_empty() { fail Refusal.no_forager }
+
+  for (place, arrival) in offers {
+    @comb.set_role(place, :waiting(Arrival { ..arrival, is_tasted: true }))
+  }
+
+  :tasted
+}
+
+fn Hive.receive_from(edit self, giver: Place) -> Deed {
+  here = @player()
+  if hex.distance(giver, here) != 1 { fail Refusal.no_forager }
+  some(Bee { role: :waiting(_), load: some(load) }) =
+    @comb.spots[giver].bee else fail Refusal.no_forager
+  if @comb.carried_at(here) is not none { fail Refusal.already_laden }
+
+  :unloaded(load, @unload(giver, here))
+}
+
+fn Hive.store(edit self) -> Deed {
+  here = @player()
+  load = @comb.carried_at(here) else fail Refusal.not_laden
+  if not @comb.has_room(here) { fail lack_of_room(comb.zone_of(here)) }
+
+  @comb.store(here)
+  :stored(load)
+}
+
+table lack_of_room(zone: comb.Zone) -> Refusal {
+  :floor   => :on_floor
+  :brood   => :on_brood
+  :storage => :cell_in_use
+}
