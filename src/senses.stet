@@ -1,0 +1,81 @@
+// All that the player can tell about the hive at one moment.
+import ./comb { Bee, Comb, Spot }
+import ./hex { Place }
+import ./nectar { Drops, Flower, Load, Sweetness }
+import ./season { Turn }
+
+// A waiting forager. Her scent gives her flower away, but only a taste tells the sweetness.
+pub data Offer { flower: Flower, drops: Drops, sweetness: Sweetness?, trip_turns: Int, waited: Int }
+
+pub type Presence =
+  | player
+  | receiver
+  | nurse
+  | waiting(Offer)
+  | dancing(Flower)
+  | leaving(Flower)
+  | resting
+
+pub data Touch { place: Place, stored: Load?, bee: Presence? }
+
+pub data Senses { now: Turn, carried: Load?, underfoot: Touch, beside: List<Touch> }
+
+pub fn sense(wax: Comb, here: Place, now: Turn) -> Senses {
+  claim result.beside.map(touch => touch.place) == hex.neighbors(here)
+  claim every touch in result.beside {
+    touch.stored == wax.spots[touch.place].stored
+      and (touch.bee is none) == wax.is_free(touch.place)
+  }
+
+  Senses {
+    now,
+    carried: wax.carried_at(here),
+    underfoot: feel(here, wax.spots[here], now),
+    beside: hex.neighbors(here).map(place => feel(place, wax.spots[place], now)),
+  }
+}
+
+// Two combs feel just the same, however they differ more than a step away.
+pub proof fn only_what_is_near_is_sensed(one: Comb, other: Comb, here: Place, now: Turn) {
+  require every place: Place {
+    if hex.distance(here, place) <= 1 { one.spots[place] == other.spots[place] }
+  }
+
+  claim if sense(one, here, now) returns first {
+    if sense(other, here, now) returns second { first == second }
+  }
+}
+
+fn feel(place: Place, spot: Spot, now: Turn) -> Touch {
+  Touch { place, stored: spot.stored, bee: spot.bee.map(bee => presence_of(bee, now)) }
+}
+
+fn presence_of(bee: Bee, now: Turn) -> Presence {
+  match bee.role {
+    :player => :player
+    :receiver => :receiver
+    :nurse => :nurse
+    :dancing(dance) => :dancing(dance.flower)
+    :leaving(flower) => :leaving(flower)
+    :resting => :resting
+    :waiting(arrival) => {
+      load = bee.load else panic("a waiting forager has a load")
+      :waiting(Offer {
+        flower: load.flower,
+        drops: load.drops,
+        sweetness: if arrival.is_tasted { load.sweetness } else { none },
+        trip_turns: arrival.trip_turns,
+        waited: now - arrival.landed_at,
+      })
+    }
+  }
+}
+
+// The foragers who wait beside the player, in reading order.
+pub fn Senses.offers(self) -> List<(Place, Offer)> {
+  @beside.filter_map(touch => if touch.bee is some(:waiting(offer)) {
+    (touch.place, offer)
+  } else {
+    none
+  })
+}
