@@ -1,0 +1,61 @@
+// What the player remembers. It's built from her senses alone, so it can be out of date.
+import ./hex { Place, place_count }
+import ./nectar { Flower, Load, Sweetness }
+import ./season { Turn }
+import ./senses { Offer, Senses, Touch }
+
+// Trips to a healthy field differ by less than this.
+const lateness = 6
+
+pub type Recollection = unknown | empty | holding(Load)
+
+pub data Taste { sweetness: Sweetness, landed_at: Int }
+
+// News of one field, from the last of its foragers to land.
+pub data Impression { landed_at: Int, trip_turns: Int, quickest_trip: Int, taste: Taste? = none }
+
+pub type Memory {
+  pub readonly cells: [Recollection; place_count] = [Recollection.unknown; place_count],
+  pub readonly flowers: Map<Flower, Impression> = Map(),
+}
+
+pub fn Memory.new() -> Memory { Memory {} }
+
+pub fn Memory.note(edit self, felt: Senses) {
+  @note_cell(felt.underfoot)
+  for touch in felt.beside { @note_cell(touch) }
+  for (_, offer) in felt.offers() { @note_offer(offer, felt.now) }
+}
+
+fn Memory.note_cell(edit self, touch: Touch) {
+  @cells[touch.place] = if touch.stored is some(load) { :holding(load) } else { :empty }
+}
+
+fn Memory.note_offer(edit self, offer: Offer, now: Turn) {
+  landed_at = now - offer.waited
+  trip_turns = offer.trip_turns
+  edit known = @flowers.get_or_insert(offer.flower, Impression {
+    landed_at,
+    trip_turns,
+    quickest_trip: trip_turns,
+  })
+
+  known.quickest_trip = min(known.quickest_trip, trip_turns)
+
+  // A forager who has waited long may bring older news than one who was met before her.
+  if landed_at > known.landed_at {
+    (known.landed_at, known.trip_turns) = (landed_at, trip_turns)
+  }
+
+  if known.taste is some(taste) and taste.landed_at > landed_at { return }
+  if offer.sweetness is some(sweetness) { known.taste = Taste { sweetness, landed_at } }
+}
+
+// Whether a trip was clearly slower than the quickest one that she knows of to the same flowers.
+pub fn Memory.is_late(self, flower: Flower, trip_turns: Int) -> Bool {
+  @flowers.get(flower) is some(known) and trip_turns >= known.quickest_trip + lateness
+}
+
+pub fn Memory.honey_counted(self) -> Int {
+  @cells.sum(cell => if cell is :holding(load) { load.honey() } else { 0 })
+}
