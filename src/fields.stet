@@ -41,22 +41,17 @@ fn rich_bloom(edit rng: Rng, opens: Int, fades: Int) -> Field {
   Field { opens, fades, sweetness: 8, flight_turns: rng.between(22, 30) }
 }
 
-// The flowers that a scout could find.
-pub fn Fields.in_bloom(self, now: Turn) -> List<Flower> {
-  Flower.all.filter(flower => @patches[Int(flower)].opens <= now <= @patches[Int(flower)].fades)
-}
-
 // The trip of a forager who sets out now.
 pub fn Fields.visit(self, flower: Flower, now: Turn, edit rng: Rng) -> Trip {
   claim result.load.flower == flower
 
   field = @patches[Int(flower)]
   fading_for = max(now - field.fades, 0)
-  thinning_for = max(fading_for - turns_until_thinner, 0)
+  out_of_season_by = max(field.opens - now, 0) + max(fading_for - turns_until_thinner, 0)
 
-  // Even a spent field has a little thin nectar, for a forager who searches long enough.
-  sweetness = field.sweetness - thinning_for / turns_per_sweetness_lost + rng.between(-1, 1)
-  drops = max_drops - thinning_for / turns_per_drop_lost - rng.below(2)
+  // Even a field that's in bud, or spent, has a little thin nectar.
+  sweetness = field.sweetness - out_of_season_by / turns_per_sweetness_lost + rng.between(-1, 1)
+  drops = max_drops - out_of_season_by / turns_per_drop_lost - rng.below(2)
   Trip {
     turns: field.flight_turns + min(fading_for / 2, longest_search) + rng.below(4),
     load: Load {

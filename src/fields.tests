@@ -9,13 +9,15 @@ test "all summer, there's something sweet to find and something thin to avoid" (
 ) {
   var rng = random.new(seed)
   fields = Fields.new(edit rng)
-  tastes = fields.in_bloom(now).map(flower => fields.visit(flower, now, edit rng).load.sweetness)
+  tastes = Flower.all.map(flower => fields.visit(flower, now, edit rng).load.sweetness)
   expect tastes.any(taste => taste >= 7) and tastes.any(taste => taste <= 3)
 }
 
-test "scouts find a field only while it blooms" {
-  expect all_alike().in_bloom(each(59, 201)).is_empty()
-  expect all_alike().in_bloom(each(60, 200)) == Flower.all
+test "a field in bud grows sweeter until it opens" (seed: u64) {
+  var rng = random.new(seed)
+  expect all_alike().visit(:clover, 0, edit rng).load.sweetness <= 3
+  expect 4 <= all_alike().visit(:clover, 30, edit rng).load.sweetness <= 6
+  expect all_alike().visit(:clover, 60, edit rng).load.sweetness >= 7
 }
 
 test "a fading field makes its foragers late before it makes their loads thin" (seed: u64) {

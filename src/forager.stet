@@ -15,12 +15,12 @@ pub const tremble_wait = 24
 pub fn dance_limit(sweetness: Sweetness) -> Int { 7 + sweetness }
 
 // The longest wait after which she still goes back to her flowers.
-pub fn patience(sweetness: Sweetness) -> Int { 12 + 2 * sweetness }
+pub fn patience(sweetness: Sweetness) -> Int { 10 + 2 * sweetness }
 
 pub fn decide(wait: Int, sweetness: Sweetness) -> Decision {
   // Whatever she carries, the player can make her dance, and can make her give up.
   claim if wait <= 8 { result is :dance }
-  claim if wait > 30 { result is :give_up }
+  claim if wait > 28 { result is :give_up }
 
   // The other receivers come too late to start a dance.
   claim if wait >= tremble_wait { result is not :dance }
@@ -40,10 +40,10 @@ pub proof fn worse_is_never_keener(
   claim decide(longer, thinner).keenness <= decide(shorter, sweeter).keenness
 }
 
-test "the thinnest load is danced for up to 8 turns, and given up after 14" {
-  expect [8, 9, 14, 15].map(wait => decide(wait, 1)) == [:dance, :go_back, :go_back, :give_up]
+test "the thinnest load is danced for up to 8 turns, and given up after 12" {
+  expect [8, 9, 12, 13].map(wait => decide(wait, 1)) == [:dance, :go_back, :go_back, :give_up]
 }
 
-test "the sweetest load is danced for up to 16 turns, and given up after 30" {
-  expect [16, 17, 30, 31].map(wait => decide(wait, 9)) == [:dance, :go_back, :go_back, :give_up]
+test "the sweetest load is danced for up to 16 turns, and given up after 28" {
+  expect [16, 17, 28, 29].map(wait => decide(wait, 9)) == [:dance, :go_back, :go_back, :give_up]
 }

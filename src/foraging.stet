@@ -1,22 +1,23 @@
 // A forager's round: she flies out, comes home, waits to be unloaded, and decides what to do next.
 part of hive
 
-const turns_per_scout = 20
-const recruits_per_dance = 2
+const turns_per_scout = 15
+const recruits_per_dance = 3
 const turns_per_recruit = 3
 
 data Flight { lands_at: Int, trip: Trip }
 
 // The game opens as a scout comes home from each field.
 fn Hive.send_first_scouts(edit self) {
-  for order, flower in @fields.in_bloom(@now) {
+  for order, flower in Flower.all {
     @flights.push(Flight { lands_at: 1 + order, trip: @fields.visit(flower, @now, edit @rng) })
   }
 }
 
 // Now and then a resting forager tries a field by herself, which is how new blooms are found.
+// Scouts take the fields in turn, so that bad luck can't hide one for long.
 fn Hive.send_scout(edit self) {
-  flower = @rng.choice(@fields.in_bloom(@now)) else panic("the weed blooms all summer")
+  flower = Flower.all[@now / turns_per_scout % Flower.all.size]
   @rouse_nearest(door, flower)
 }
 

@@ -9,7 +9,7 @@ import ./hex { Direction, Place }
 import ./nectar { Flower, Load }
 import ./season { Turn, autumn }
 
-const forager_count = 14
+const forager_count = 16
 const receiver_count = 3
 const nurse_count = 18
 

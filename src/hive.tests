@@ -29,8 +29,9 @@ fn hive_with_forager(wait: Turn, load: Load) -> Hive {
 }
 
 test "a forager's wait decides how many bees fly to her flowers" {
+  // Each wait ends just after a scout's turn, so that none sets out during the test.
   (wait, decision, flying) =
-    each((2, Decision.dance, 3), (20, Decision.go_back, 1), (41, Decision.give_up, 0))
+    each((2, Decision.dance, 4), (17, Decision.go_back, 1), (32, Decision.give_up, 0))
   var hive = hive_with_forager(Turn(wait), linden(7))
   hive.scatter(:resting, 5, door, floor_radius)
   expect hive.unload(giver, taker) == decision and hive.comb.carried_at(taker) == linden(7)
