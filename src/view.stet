@@ -3,10 +3,14 @@ import extra/term_ui as ui
 import ./app { App }
 import ./comb_view
 import ./hex { Direction }
+import ./hive { Action }
 import ./palette
+import ./panels
+import ./senses { Senses }
 
 const screen_columns = 80
 const screen_rows = 24
+const unloading_keys: [Char; 6] = ['1', '2', '3', '4', '5', '6']
 
 // These keys lie around s as a cell's neighbors lie around it.
 table walking_key(direction: Direction) -> Char {
@@ -33,15 +37,51 @@ pub fn show(edit state: App) {
 }
 
 fn show_hive(edit state: App) {
-  for direction in Direction.all {
-    if ui.is_pressed(:char(walking_key(direction))) { state.play(:walk(direction)) }
-  }
-
-  if ui.is_pressed(:char('s')) { state.play(:wait) }
+  if pressed_action(state.game.senses()) is some(action) { state.play(action) }
 
   felt = state.game.senses()
+  known = state.game.memory
+  panels.status(felt, known)
   ui.canvas(
     height: :fixed(comb_view.height),
-    (edit frame) => comb_view.draw(edit frame, felt, state.game.memory),
+    (edit frame) => comb_view.draw(edit frame, felt, known),
   )
+  panels.message(state.news, felt)
+  panels.tables(felt, known)
+  panels.keys([
+    ("weadzx", "walk"),
+    ("s", "wait"),
+    ("t", "taste"),
+    ("1-6", "unload"),
+    ("Space", "store"),
+    ("q", "quit"),
+  ])
+}
+
+fn pressed_action(felt: Senses) -> Action? {
+  for direction in Direction.all {
+    if ui.is_pressed(:char(walking_key(direction))) { return :walk(direction) }
+  }
+
+  // No cell is straight above or below another, so those arrows zigzag.
+  is_set_right = hex.row_of(felt.underfoot.place) % 2 == 0
+  if ui.is_pressed(:up) {
+    return :walk(if is_set_right { :up_left } else { :up_right })
+  }
+
+  if ui.is_pressed(:down) {
+    return :walk(if is_set_right { :down_left } else { :down_right })
+  }
+
+  if ui.is_pressed(:left) { return :walk(:left) }
+  if ui.is_pressed(:right) { return :walk(:right) }
+
+  for index, (place, _) in felt.offers() {
+    if ui.is_pressed(:char(unloading_keys[index])) { return :unload(place) }
+  }
+
+  if ui.is_pressed(:char('s')) { return :wait }
+  if ui.is_pressed(:char('t')) { return :taste }
+  if ui.is_pressed(:char(' ')) { return :store }
+  none
 }

@@ -49,3 +49,33 @@ test "a screen of any size shows the hive, or doesn't let time pass" (columns: u
   expect frame_after(edit state, "s", (Int(columns), Int(rows))).text().contains(">@<") == fits
   expect (state.game.senses().now == 1) == fits
 }
+
+test "the arrows walk too, and up and down keep to a column" {
+  expect place_after("\x1b[D") == hex.at(0, 3) and place_after("\x1b[C") == hex.at(2, 3)
+  expect place_after("\x1b[A\x1b[A") == hex.at(1, 1) and place_after("\x1b[B\x1b[B") == hex.at(1, 5)
+}
+
+test "a forager's row shows her sweetness and her mood only after a taste" {
+  expect screen_after("sssss").contains("2 Bramble   29      4       5 × ?        ")
+  expect screen_after("ssssst").contains("2 Bramble   29      5       5 × 9  dance")
+  expect screen_after("ssssst").contains("Bramble    29      9")
+}
+
+test "a number unloads that forager, and Space stores her load" {
+  unloaded = screen_after("ssssst2")
+  expect unloaded.contains("calls resting foragers to the bramble!")
+    and unloaded.contains("Carrying 5 × 9")
+  expect screen_after("ssssst2 ").contains("The dance floor is kept clear.")
+
+  stored = screen_after("ssssst2dddd ")
+  expect stored.contains("You store 45 honey.") and stored.contains("Honey counted 45/2400")
+}
+
+test "a forager who's kept waiting loses heart" {
+  expect screen_after("s".repeat(12) + "1").contains("She heads back to the clover")
+  expect screen_after("s".repeat(20) + "1").contains("She gives up on the clover")
+}
+
+test "a number that no forager has does nothing" {
+  expect screen_after("sssss6") == screen_after("sssss")
+}
