@@ -4,7 +4,14 @@ import ./hive { Action, Deed, Refusal }
 
 pub type News = opening | done(Deed) | refused(Refusal)
 
-pub data App { game: Game, news: News = :opening }
+pub type Page = help | hive
+
+pub data App {
+  game: Game,
+  news: News = :opening,
+  page: Page = :help,
+  is_confirming_quit: Bool = false,
+}
 
 pub fn App.new(seed: u64) -> App { App { game: Game.new(seed) } }
 

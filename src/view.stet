@@ -2,6 +2,7 @@
 import extra/term_ui as ui
 import ./app { App }
 import ./comb_view
+import ./help
 import ./hex { Direction }
 import ./hive { Action }
 import ./palette
@@ -23,21 +24,53 @@ table walking_key(direction: Direction) -> Char {
 }
 
 pub fn show(edit state: App) {
-  if ui.is_pressed(:char('q')) { ui.quit() }
   ui.with_size((columns, rows) => {
     if columns < screen_columns or rows < screen_rows {
+      if ui.is_pressed(:char('q')) { ui.quit() }
       return ui.text(
         "The hive needs a terminal of {screen_columns} by {screen_rows}. Enlarge this one, or press q to quit."
       )
     }
 
     margins = (Size((columns - screen_columns) / 2), Size((rows - screen_rows) / 2))
-    ui.column(height: :fill, padding: margins, style: palette.plain, () => show_hive(edit state))
+    ui.column(height: :fill, padding: margins, style: palette.plain, () => show_page(edit state))
   })
+}
+
+fn show_page(edit state: App) {
+  // The key for quitting lies next to two for walking, so a summer in progress needs a second key.
+  if ui.is_pressed(:char('q')) {
+    if state.game.senses().now == 0 { ui.quit() } else { state.is_confirming_quit = true }
+  }
+
+  match state.page {
+    :help => show_help(edit state)
+    :hive => show_hive(edit state)
+  }
+
+  if state.is_confirming_quit { confirm_quit(edit state) }
+}
+
+fn confirm_quit(edit state: App) {
+  ui.dialog("quit", "Abandon this summer?", () => {
+    if ui.is_pressed(:char('y')) { ui.quit() }
+    if ui.is_pressed(:char('n')) or ui.is_pressed(:escape) { state.is_confirming_quit = false }
+    panels.keys([("y", "quit"), ("n", "keep playing")])
+  })
+}
+
+fn show_help(edit state: App) {
+  if ui.is_pressed(:enter) or ui.is_pressed(:escape) or ui.is_pressed(:char('?')) {
+    state.page = :hive
+  }
+
+  help.show()
+  panels.keys([("Enter", "play"), ("q", "quit")])
 }
 
 fn show_hive(edit state: App) {
   if pressed_action(state.game.senses()) is some(action) { state.play(action) }
+  if ui.is_pressed(:char('?')) { state.page = :help }
 
   felt = state.game.senses()
   known = state.game.memory
@@ -54,6 +87,7 @@ fn show_hive(edit state: App) {
     ("t", "taste"),
     ("1-6", "unload"),
     ("Space", "store"),
+    ("?", "help"),
     ("q", "quit"),
   ])
 }

@@ -7,7 +7,7 @@ fn frame_after(edit state: App, keys: Str, size: (Int, Int) = (80, 24)) -> Frame
   session.render((edit provider) => with ui.View = edit provider { show(edit state) })
 }
 
-fn playing() -> App { App.new(1) }
+fn playing() -> App { App { ..App.new(1), page: :hive } }
 
 fn screen_after(keys: Str) -> Text {
   var state = playing()
@@ -78,4 +78,16 @@ test "a forager who's kept waiting loses heart" {
 
 test "a number that no forager has does nothing" {
   expect screen_after("sssss6") == screen_after("sssss")
+}
+
+test "the game opens on the help, which fits the screen" {
+  var state = App.new(1)
+  shown = frame_after(edit state, "").text()
+  expect shown.contains("needs 2400 in 24 days") and shown.contains("Enter play")
+  expect not shown.contains("…")
+}
+
+test "no time passes behind the help, or the question about quitting" {
+  expect screen_after("sq").contains("Abandon this summer?")
+  expect screen_after(each("s?ddd\r", "sqdddn")) == screen_after("s")
 }

@@ -1,0 +1,55 @@
+// The page that explains the game.
+import extra/term_ui as ui
+import ./game { honey_needed }
+import ./palette
+import ./panels { line, run }
+import ./season { days }
+
+const legend: [(Str, Str, Str, Str, Str, Str); 6] = [
+  ("  w e", "", ">@<", "you, or (@) laden", "...", "dance floor"),
+  (" a s d", "walk; s waits", ">1<", "waiting forager", " c", "brood"),
+  ("  z x", "(or the arrows)", "~8-", "dancing forager", "│ │", "empty cell"),
+  ("   t", "taste", "«o<", "leaving forager", "░▒█", "poor to rich honey"),
+  ("  1-6", "unload", ">z<", "resting forager", " ·", "not felt yet"),
+  (" Space", "store", ">n<", "nurse; r, receiver", " »", "the door"),
+]
+
+pub fn show() {
+  ui.label("T H E   R E C E I V I N G   B E E", style: palette.wax, align: :center)
+  ui.column(height: :fill, gap: 1, padding: (2, 1), () => {
+    ui.text(
+      "Unload the foragers, and carry their nectar to empty cells. A load makes its drops × its sweetness in honey. The colony needs {honey_needed} in {days} days."
+    )
+    ui.column(() => {
+      ui.label("You can't carry it all. But you choose who waits, and a forager who is")
+      line([
+        run("  unloaded quickly", palette.good, 22),
+        run("dances, and recruits resting foragers to her flowers;", palette.plain),
+      ])
+      line([run("  kept a while", palette.strong, 22), run("goes back alone;", palette.plain)])
+      line([
+        run("  left waiting", palette.bad, 22),
+        run("gives up on them. Sweet loads make her more patient.", palette.plain),
+      ])
+      ui.label("Other receivers unload those that you leave, but too late for a dance.")
+    })
+
+    ui.text(
+      "Fields bloom and fade where you can't see. Taste loads to find the rich ones. When their foragers start coming home late, look for the next."
+    )
+    ui.column(() => {
+      for (key, action, bee, who, cell, what) in legend {
+        line([
+          run(key, palette.wax, 8),
+          run(action, palette.plain, 18),
+          run(bee, palette.strong, 5),
+          run(who, palette.plain, 21),
+          run(cell, palette.honey, 5),
+          run(what, palette.plain),
+        ])
+      }
+    })
+
+    ui.label("Time passes only when you act. Squeezing past a bee takes two turns.")
+  })
+}
