@@ -1,7 +1,7 @@
 // Draws the comb: bright where the player can feel it, dim where she remembers it, and otherwise
 // dark.
 import extra/tui { Frame, Run, Style }
-import ./comb
+import ./comb { Comb }
 import ./hex { Place }
 import ./memory { Memory }
 import ./nectar { Load }
@@ -37,6 +37,12 @@ pub fn draw(edit frame: Frame, felt: Senses, known: Memory) {
       if touch.stored is not none { glyph.style.background = palette.remembered_honey.color }
       fill(edit frame, touch.place, glyph)
     }
+  }
+}
+
+pub fn draw_whole(edit frame: Frame, wax: Comb) {
+  for place in hex.places {
+    draw_cell(edit frame, place, wax.spots[place].stored, felt_now)
   }
 }
 

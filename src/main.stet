@@ -1,4 +1,4 @@
-// receiving-bee [--seed N]
+// receiving-bee [SEED]
 //
 // Runs the game on the terminal until the player quits.
 import cli
@@ -14,7 +14,7 @@ data Options {
   seed: u32?,  // play the summer that has this number
 }
 
-Options is cli.Cli { seed as "--seed N" }
+Options is cli.Cli { seed as "SEED" }
 
 // A seed that's left to chance is short enough to note down.
 const chance_seeds = 100_000

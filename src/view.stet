@@ -2,11 +2,13 @@
 import extra/term_ui as ui
 import ./app { App }
 import ./comb_view
+import ./game { Reckoning }
 import ./help
 import ./hex { Direction }
 import ./hive { Action }
 import ./palette
 import ./panels
+import ./report
 import ./senses { Senses }
 
 const screen_columns = 80
@@ -40,8 +42,10 @@ pub fn show(edit state: App) {
 fn show_page(edit state: App) {
   // The key for quitting lies next to two for walking, so a summer in progress needs a second key.
   if ui.is_pressed(:char('q')) {
-    if state.game.senses().now == 0 { ui.quit() } else { state.is_confirming_quit = true }
+    if state.is_under_way() { state.is_confirming_quit = true } else { ui.quit() }
   }
+
+  if state.game.reckoning() is some(end) { return show_report(edit state, end) }
 
   match state.page {
     :help => show_help(edit state)
@@ -66,6 +70,12 @@ fn show_help(edit state: App) {
 
   help.show()
   panels.keys([("Enter", "play"), ("q", "quit")])
+}
+
+fn show_report(edit state: App, end: Reckoning) {
+  report.show(end)
+  panels.keys([("n", "next summer"), ("q", "quit"), ("seed {state.seed}", "made this summer")])
+  if ui.is_pressed(:char('n')) { state.start_next_summer() }
 }
 
 fn show_hive(edit state: App) {

@@ -1,4 +1,5 @@
 import extra/tui { Frame }
+import ./bots { Bot }
 
 fn frame_after(edit state: App, keys: Str, size: (Int, Int) = (80, 24)) -> Frame {
   var session = ui.Session.new(size)
@@ -90,4 +91,38 @@ test "the game opens on the help, which fits the screen" {
 test "no time passes behind the help, or the question about quitting" {
   expect screen_after("sq").contains("Abandon this summer?")
   expect screen_after(each("s?ddd\r", "sqdddn")) == screen_after("s")
+}
+
+fn at_autumn(bot: Bot) -> App {
+  var state = playing()
+  while state.game.reckoning() is none { state.play(bot.choose(state.game)) }
+  state
+}
+
+test "autumn brings a verdict, and a ledger that adds up" {
+  (bot, verdict) = each((Bot.choosy, "will see spring!"), (Bot.idle, "won't last the winter."))
+  var state = at_autumn(bot)
+  shown = frame_after(edit state, "").text()
+  expect shown.contains(verdict) and shown.contains("seed 1 ") and not shown.contains("…")
+
+  ledger = shown.lines().first_where(line => line.contains("came home")) else panic("no ledger")
+  numbers = ledger.words().filter_map(word => word.to_int())
+  expect numbers.size == 4 and numbers[0] == numbers[1..].sum()
+}
+
+test "the report outlasts stray keys, until n starts the next summer" {
+  var state = at_autumn(:idle)
+  expect frame_after(edit state, "sd 1t\r").text().contains("Autumn comes")
+  expect frame_after(edit state, "n").text().contains("Day 1/24") and state.seed == 2
+}
+
+test "no keys leave anything cut off the screen" (seed: u32, choices: List<u8>) {
+  var state = App.new(seed), session = ui.Session.new((80, 24))
+  _ = session.render((edit provider) => with ui.View = edit provider { show(edit state) })
+  for choice in choices {
+    events = session.active_events()
+    session.send_event(events[choice % events.size])
+    frame = session.render((edit provider) => with ui.View = edit provider { show(edit state) })
+    expect not frame.text().contains("…")
+  }
 }

@@ -1,6 +1,5 @@
 // Types into the built program, PROGRAM, on a terminal of its own, and checks what it draws.
-//
-// Keep this to starting, a key or two and quitting. Test whole screens with a ui.Session.
+// It stores one load, and then waits out the whole summer.
 import exec
 import net
 import settings
@@ -25,16 +24,17 @@ fn main() {
     input_permit: exec.any_input(),
   }
 
-  // To pass arguments, write "{program} ARG" in place of `program`.
-  :started(child) = exec.start(program, options) else panic("it didn't start")
+  :started(child) = exec.start("{program} 1", options) else panic("it didn't start")
   terminal = Exec.stream(child, :input) else panic("it has no terminal")
   var screen = tui.Pane.new(80, 24, 0)
   wait_for(terminal, edit screen, "Enter play")
   terminal.add("\r".bytes)
   wait_for(terminal, edit screen, "Day 1/24")
-  terminal.add("dddddd".bytes)
-  wait_for(terminal, edit screen, " c ")
-  terminal.add("qy".bytes)
+  terminal.add("ssssst2dddd ".bytes)
+  wait_for(terminal, edit screen, "You store 45 honey.")
+  terminal.add("s".repeat(720).bytes)
+  wait_for(terminal, edit screen, "Autumn comes.")
+  terminal.add("q".bytes)
 
   // Read to the end, since it can't end while the terminal's buffer is full.
   while tasks.limit_waits(10s, () => terminal.next()) is not none {}
