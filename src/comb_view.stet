@@ -82,9 +82,9 @@ fn bee_glyph(bee: Presence, place: Place, felt: Senses) -> Run {
   match bee {
     :player if felt.carried is none => Run { text: ">@<", style: palette.strong }
     :player => Run { text: "(@)", style: Style { ..palette.honey, bold: true } }
-    :receiver => Run { text: ">r<", style: palette.quiet }
-    :nurse => Run { text: ">n<", style: palette.quiet }
-    :resting => Run { text: ">z<", style: palette.quiet }
+    :receiver => Run { text: ">r<", style: palette.plain }
+    :nurse => Run { text: ">n<", style: palette.plain }
+    :resting => Run { text: ">z<", style: palette.plain }
     :dancing(flower) => Run {
       text: if felt.now % 2 == 0 { "~8-" } else { "-8~" },
       style: palette.scent(flower),

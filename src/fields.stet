@@ -47,11 +47,12 @@ pub fn Fields.visit(self, flower: Flower, now: Turn, edit rng: Rng) -> Trip {
 
   field = @patches[Int(flower)]
   fading_for = max(now - field.fades, 0)
-  out_of_season_by = max(field.opens - now, 0) + max(fading_for - turns_until_thinner, 0)
+  spent_for = max(fading_for - turns_until_thinner, 0)
+  out_of_season_by = max(field.opens - now, 0) + spent_for
 
-  // Even a field that's in bud, or spent, has a little thin nectar.
+  // A field in bud gives full but watery loads, so only a taste can tell it from a rich one.
   sweetness = field.sweetness - out_of_season_by / turns_per_sweetness_lost + rng.between(-1, 1)
-  drops = max_drops - out_of_season_by / turns_per_drop_lost - rng.below(2)
+  drops = max_drops - spent_for / turns_per_drop_lost - rng.below(2)
   Trip {
     turns: field.flight_turns + min(fading_for / 2, longest_search) + rng.below(4),
     load: Load {

@@ -15,7 +15,8 @@ test "all summer, there's something sweet to find and something thin to avoid" (
 
 test "a field in bud grows sweeter until it opens" (seed: u64) {
   var rng = random.new(seed)
-  expect all_alike().visit(:clover, 0, edit rng).load.sweetness <= 3
+  early = all_alike().visit(:clover, 0, edit rng).load
+  expect early.sweetness <= 3 and early.drops >= 5
   expect 4 <= all_alike().visit(:clover, 30, edit rng).load.sweetness <= 6
   expect all_alike().visit(:clover, 60, edit rng).load.sweetness >= 7
 }

@@ -13,7 +13,7 @@ pub const darkness = ink(236)
 pub const good = ink(120)
 pub const bad = ink(203)
 pub const wax = Style { ..ink(222), bold: true }
-pub const remembered_wax = ink(58)
+pub const remembered_wax = ink(94)
 pub const honey = ink(214)
 pub const remembered_honey = ink(130)
 

@@ -89,7 +89,7 @@ fn hint(felt: Senses) -> Str {
   }
 
   if not offers.is_empty() {
-    return "Unload a forager by her number, or keep her waiting."
+    return "Unload a forager by her number, or keep her waiting and look for another."
   }
 
   if zone is :floor {
