@@ -81,6 +81,8 @@ pub fn Comb.honey(self) -> Int { @spots.sum(spot => spot.stored?.honey() else 0)
 pub fn Comb.enter(edit self, place: Place, bee: Bee) {
   require @is_free(place)
 
+  claim @drops_brought_home == old @drops_brought_home + drops_in(bee.load)
+
   @spots[place].bee = bee
   if bee.load is some(load) { @drops_brought_home += load.drops }
 }

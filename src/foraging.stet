@@ -58,6 +58,16 @@ fn Hive.look_for_receiver(edit self, place: Place) -> Place? {
 
 // The bee at `taker` unloads the forager at `giver`, who then makes up her mind.
 fn Hive.unload(edit self, giver: Place, taker: Place) -> Decision {
+  // It's her own wait and her own load that decide, and she then does as she decided.
+  claim (old @comb).spots[giver].bee is some(Bee { role: :waiting(landed), load: some(brought) })
+    and result == forager.decide(@now - landed.landed_at, brought.sweetness)
+    and @comb.carried_at(taker) == brought
+    and match result {
+      :dance => @comb.role_at(giver) is some(:dancing(started)) and started.flower == brought.flower
+      :go_back => @comb.role_at(giver) == :leaving(brought.flower)
+      :give_up => @comb.role_at(giver) == :resting
+    }
+
   some(:waiting(arrival)) = @comb.role_at(giver) else panic("only a waiting forager is unloaded")
   load = @comb.carried_at(giver) else panic("a waiting forager has a load")
   decision = forager.decide(@now - arrival.landed_at, load.sweetness)
@@ -73,6 +83,13 @@ fn Hive.unload(edit self, giver: Place, taker: Place) -> Decision {
 }
 
 fn Hive.dance(edit self, place: Place, dance: Dance) {
+  // All that a dance does to another bee is to send her, from rest, to the dancer's flowers.
+  claim every other: Place {
+    if other != place and @comb.role_at(other) != (old @comb).role_at(other) {
+      (old @comb).role_at(other) == :resting and @comb.role_at(other) == :leaving(dance.flower)
+    }
+  }
+
   turns_left = dance.turns_left - 1
   if turns_left % turns_per_recruit == 0 { @rouse_nearest(place, dance.flower) }
   @comb.set_role(

@@ -1,6 +1,6 @@
 // One summer, from the player's side. The hive itself is private, so the screen can show only what
 // she senses and remembers, until autumn comes.
-import ./comb { Comb }
+import ./comb { Comb, Spot }
 import ./hex
 import ./hive { Action, Deed, Hive }
 import ./memory { Memory }
@@ -33,15 +33,14 @@ pub fn Game.play(edit self, action: Action) -> Deed {
   deed
 }
 
+spec fn honey_in_cell(spot: Spot) -> Int {
+  if spot.stored is some(load) { load.drops * load.sweetness } else { 0 }
+}
+
 pub fn Game.reckoning(self) -> Reckoning? {
   claim (result is none) == (@hive.now < autumn)
   claim if result is some(end) {
-    end.survives
-      == (@hive.comb.spots.sum(spot => if spot.stored is some(load) {
-        load.drops * load.sweetness
-      } else {
-        0
-      }) >= honey_needed)
+    end.survives == (@hive.comb.spots.sum(spot => honey_in_cell(spot)) >= honey_needed)
   }
 
   if not @hive.is_over() { return none }
