@@ -89,7 +89,7 @@ fn hint(felt: Senses) -> Str {
   }
 
   if not offers.is_empty() {
-    return "Unload a forager by her number, or keep her waiting and look for another."
+    return "Unload a forager by her number, or look for a better one."
   }
 
   if zone is :floor {

@@ -126,3 +126,8 @@ test "no keys leave anything cut off the screen" (seed: u32, choices: List<u8>) 
     expect not frame.text().contains("…")
   }
 }
+
+test "a hint still fits after the news of a squeeze" {
+  expect screen_after("sssssta")
+    .contains("You squeeze past. Unload a forager by her number, or look for a better one.")
+}
