@@ -3,6 +3,7 @@
 ## Open questions
 - Does time run while the player thinks? It doesn't here: each action is a turn.
 - May the player remember what she has sensed? She does here. Cells stay on the screen, dimly, as she last felt them, and may be out of date. Bees don't.
+- Does she know how much is stored? Only by counting: the total on the screen is of the cells that she remembers. The whole comb is shown once the game is over, and the fields never are.
 - Who unloads a forager that the player never does? Here a few other receivers do, but only once it's too late for her to dance. So every dance is the player's doing.
 
 ## Rules that must always hold
@@ -13,3 +14,17 @@
 5. Nectar goes only into an empty cell, so my walks lengthen as the comb fills.
 6. The colony lives if, and only if, its cells hold enough when autumn comes.
 7. Whom I keep waiting matters: choosing well usually wins, and unloading just anyone usually loses.
+
+## Other rules
+- A load is up to 6 drops, of sweetness 1 to 9. Its honey is their product. A bee or a cell holds one load.
+- A forager dances if she waited at most 7 turns plus her sweetness. She gives up if she waited more than 10 plus twice her sweetness.
+- A dance recruits up to three foragers, and only from those who are resting.
+- Every 15 turns a resting forager scouts, taking the five fields in turn.
+- Three rich fields bloom one after another, beside a thin near one and a middling far one. The seed decides which flower is which.
+- A fading field makes its foragers late two days before their loads grow thin.
+- A neighbor's flower, drops, trip and wait are sensed at once. Her sweetness takes a taste, which costs a turn and no nectar.
+- A trip is marked late if it took at least 6 turns more than the quickest that the player has met from that field.
+- Three other receivers unload foragers who have waited 24 turns, the longest first.
+- The colony eats a drop every 8 turns, from the cell closest to the brood. An empty comb does it no harm before autumn.
+- Walking into a bee trades places with her, and takes two turns. Nobody pushes the player.
+- Quitting a summer in progress asks first, unless the terminal is too small to play in. Nothing is saved.
