@@ -1,9 +1,10 @@
 // One summer, from the player's side. The hive itself is private, so the screen can show only what
 // she senses and remembers, until autumn comes.
 import ./comb { Comb, Spot }
-import ./hex
+import ./hex { Place }
 import ./hive { Action, Deed, Hive }
 import ./memory { Memory }
+import ./nectar { Flower }
 import ./season { autumn }
 import ./senses { Senses, sense }
 
@@ -11,16 +12,43 @@ import ./senses { Senses, sense }
 pub const honey_needed = 2400
 
 pub type Game { hive: Hive, pub readonly memory: Memory }
+  // All that's ever added to her memory is what she senses from where she then stands.
+  claim every method {
+    identical(@memory, old @memory) or identical(@memory, noted(old @memory, @senses()))
+  }
+  // So she learns nothing about a cell that's more than a step away.
+  claim every method {
+    every place: Place {
+      @memory.cells[place] == (old @memory).cells[place] or hex.distance(@hive.player(), place) <= 1
+    }
+  }
+  // And she learns about a field only from one of its foragers, who is waiting beside her.
+  claim every method {
+    every flower: Flower {
+      @memory.flowers.get(flower) == (old @memory).flowers.get(flower)
+        or @senses().beside
+          .any(touch => touch.bee is some(:waiting(offer)) and offer.flower == flower)
+    }
+  }
+
+// This is for claims, which can't call a method that edits.
+fn noted(take known: Memory, felt: Senses) -> Memory {
+  known.note(felt)
+  known
+}
 
 pub data Reckoning { comb: Comb, survives: Bool }
 
 pub fn Game.new(seed: u64) -> Game {
+  claim identical(result.memory, noted(Memory.new(), result.senses()))
+
   var game = Game { hive: Hive.new(seed), memory: Memory.new() }
   game.memory.note(game.senses())
   game
 }
 
 pub fn Game.senses(self) -> Senses {
+  claim result == sense(@hive.comb, @hive.player(), @hive.now)
   claim result.underfoot.bee == :player
   claim every touch in result.beside { hex.distance(result.underfoot.place, touch.place) == 1 }
 
@@ -28,6 +56,12 @@ pub fn Game.senses(self) -> Senses {
 }
 
 pub fn Game.play(edit self, action: Action) -> Deed {
+  claim if fails {
+    identical(self, old self)
+  } else {
+    identical(@memory, noted(old @memory, @senses()))
+  }
+
   deed = @hive.play(action)
   @memory.note(@senses())
   deed

@@ -19,9 +19,24 @@ pub type Memory {
   pub readonly flowers: Map<Flower, Impression> = Map(),
 }
 
-pub fn Memory.new() -> Memory { Memory {} }
+pub fn Memory.new() -> Memory {
+  claim result.flowers.is_empty() and result.cells.all(cell => cell is :unknown)
+
+  Memory {}
+}
 
 pub fn Memory.note(edit self, felt: Senses) {
+  claim every place: Place {
+    @cells[place] == (old @cells)[place]
+      or place == felt.underfoot.place
+      or felt.beside.any(touch => touch.place == place)
+  }
+
+  claim every flower: Flower {
+    @flowers.get(flower) == (old @flowers).get(flower)
+      or felt.beside.any(touch => touch.bee is some(:waiting(offer)) and offer.flower == flower)
+  }
+
   @note_cell(felt.underfoot)
   for touch in felt.beside { @note_cell(touch) }
   for (_, offer) in felt.offers() { @note_offer(offer, felt.now) }
