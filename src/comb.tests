@@ -41,3 +41,17 @@ test "there's no room for nectar on the floor or among the brood" {
   expect not Comb.new().has_room(each(door, hex.at(4, 3), nest, hex.at(9, 3)))
   expect Comb.new().has_room(each(hex.at(5, 3), hex.at(10, 3)))
 }
+
+// A comb that's like `near` within a step of `here`, and elsewhere like `far` without its player.
+pub fn spliced(near: Comb, here: Place, far: Comb) -> Comb {
+  var spots = far.spots
+  for place in hex.places {
+    if far.role_at(place) == :player { spots[place].bee = none }
+    if hex.distance(here, place) <= 1 { spots[place] = near.spots[place] }
+  }
+
+  in_cells = spots.sum(spot => spot.stored?.drops else 0)
+  in_bees = spots.filter_map(spot => (try spot.bee).load).sum(load => load.drops)
+  drops_eaten = far.drops_eaten
+  Comb { spots, drops_brought_home: in_cells + in_bees + drops_eaten, drops_eaten }
+}

@@ -31,3 +31,11 @@ test "the walk to an empty cell at least doubles over a good summer" {
 
   expect walks.last_items(5).sum() >= 2 * walks.first_items(5).sum()
 }
+
+// The player keeps her memory and her surroundings. The rest of the hive, and the fields, are
+// `far`'s.
+pub fn spliced(near: Game, far: Game) -> Game {
+  Game { ..far, hive: hive.spliced(near.hive, far.hive), memory: near.memory }
+}
+
+pub fn true_comb(summer: Game) -> Comb { summer.hive.comb }

@@ -166,3 +166,8 @@ test "whatever the player does, no bee is lost or made" (seed: u64, actions: Lis
     expect hive.count(role => not is_forager(role)) == 1 + receiver_count + nurse_count
   }
 }
+
+// A hive that shares with `near` only the time, and the seven cells around the player.
+pub fn spliced(near: Hive, far: Hive) -> Hive {
+  Hive { ..far, comb: comb.spliced(near.comb, near.player(), far.comb), now: near.now }
+}

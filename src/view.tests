@@ -1,5 +1,6 @@
 import extra/tui { Frame }
 import ./bots { Bot }
+import ./comb { Comb }
 
 fn frame_after(edit state: App, keys: Str, size: (Int, Int) = (80, 24)) -> Frame {
   var session = ui.Session.new(size)
@@ -8,7 +9,7 @@ fn frame_after(edit state: App, keys: Str, size: (Int, Int) = (80, 24)) -> Frame
   session.render((edit provider) => with ui.View = edit provider { show(edit state) })
 }
 
-fn playing() -> App { App { ..App.new(1), page: :hive } }
+fn playing(seed: u32 = 1) -> App { App { ..App.new(seed), page: :hive } }
 
 fn screen_after(keys: Str) -> Text {
   var state = playing()
@@ -93,8 +94,8 @@ test "no time passes behind the help, or the question about quitting" {
   expect screen_after(each("s?ddd\r", "sqdddn")) == screen_after("s")
 }
 
-fn at_autumn(bot: Bot) -> App {
-  var state = playing()
+fn at_autumn(bot: Bot, seed: u32 = 1) -> App {
+  var state = playing(seed)
   while state.game.reckoning() is none { state.play(bot.choose(state.game)) }
   state
 }
@@ -130,4 +131,78 @@ test "no keys leave anything cut off the screen" (seed: u32, choices: List<u8>) 
 test "a hint still fits after the news of a squeeze" {
   expect screen_after("sssssta")
     .contains("You squeeze past. Unload a forager by her number, or look for a better one.")
+}
+
+test "all summer, the screen is the same whatever lies outside or more than a step away" {
+  var state = playing()
+  elsewhere = [App.new(2), at_autumn(:fair, seed: 3)]
+  while state.game.reckoning() is none {
+    shown = frame_after(edit state, "").runs()
+    for far in elsewhere {
+      var twin = App { ..state, seed: far.seed, game: game.spliced(state.game, far.game) }
+      expect frame_after(edit twin, "").runs() == shown
+    }
+
+    state.play(Bot.choosy.choose(state.game))
+  }
+}
+
+// The three characters in the middle of each cell.
+fn drawn_cells(screen: Str) -> List<Text> {
+  rows = screen.lines().map(line => line.pad_end(screen_columns).char_list())
+  hex.places.map(place => {
+    row = rows[2 * hex.row_of(place) + 2]
+    left = 2 * hex.across(place) + 1
+    "{row[left]}{row[left + 1]}{row[left + 2]}"
+  })
+}
+
+fn look_of_cell(wax: Comb, place: hex.Place) -> Text {
+  if wax.spots[place].stored?.honey() is some(honey) {
+    return if honey <= 18 { "░░░" } else if honey <= 34 { "▒▒▒" } else { "███" }
+  }
+
+  match comb.zone_of(place) {
+    :floor => "..."
+    :brood => " c "
+    :storage => "   "
+  }
+}
+
+fn looks_of_bee(role: comb.Role) -> List<Text> {
+  match role {
+    :player => [">@<", "(@)"]
+    :receiver => [">r<"]
+    :nurse => [">n<"]
+    :waiting(_) => [">1<", ">2<", ">3<", ">4<", ">5<", ">6<"]
+    :dancing(_) => ["~8-", "-8~"]
+    :leaving(_) => ["«o<"]
+    :resting => [">z<"]
+  }
+}
+
+test "all summer, cells are drawn and counted as last touched, and only touching bees are drawn" {
+  var state = playing()
+  var last_touched = List.filled(hex.place_count, (Text(" · "), 0))
+  while state.game.reckoning() is none {
+    wax = game.true_comb(state.game)
+    here = state.game.senses().underfoot.place
+    screen = frame_after(edit state, "").text()
+    drawn = drawn_cells(screen)
+    for place in hex.places {
+      is_touched = hex.distance(here, place) <= 1
+      if is_touched {
+        last_touched[place] = (look_of_cell(wax, place), wax.spots[place].stored?.honey() else 0)
+      }
+
+      if is_touched and wax.role_at(place) is some(role) {
+        expect looks_of_bee(role).has(drawn[place])
+      } else {
+        expect drawn[place] == last_touched[place].0
+      }
+    }
+
+    expect screen.contains("Honey counted {last_touched.sum(((_, honey)) => honey)}/2400")
+    state.play(Bot.choosy.choose(state.game))
+  }
 }
