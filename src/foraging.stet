@@ -30,6 +30,8 @@ fn Hive.rouse_nearest(edit self, from: Place, flower: Flower) {
 
 // She can take off from beside the door, so nobody can block it by standing there.
 fn Hive.head_out(edit self, place: Place, flower: Flower) -> Place? {
+  proved require @comb.role_at(place) == :leaving(flower)
+
   if hex.distance(place, door) > 1 { return @step_toward(place, door) }
 
   trip = @fields.visit(flower, @now, edit @rng)
@@ -83,6 +85,8 @@ fn Hive.unload(edit self, giver: Place, taker: Place) -> Decision {
 }
 
 fn Hive.dance(edit self, place: Place, dance: Dance) {
+  proved require @comb.role_at(place) == :dancing(dance)
+
   // All that a dance does to another bee is to send her, from rest, to the dancer's flowers.
   claim every other: Place {
     if other != place and @comb.role_at(other) != (old @comb).role_at(other) {

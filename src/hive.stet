@@ -26,6 +26,26 @@ pub type Hive {
   flights: List<Flight> = [],
   rng: Rng,
 }
+  // There's at most one player.
+  claim every one: Place {
+    every other: Place {
+      if @comb.role_at(one) == :player and @comb.role_at(other) == :player { one == other }
+    }
+  }
+  // Only her own actions move the player, or change her load. `unload` changes it if she's the
+  // taker.
+  claim every method except [play, walk, receive_from, store, unload] {
+    leaves_player_alone(old @comb, @comb)
+  }
+
+// The player stands where she stood, with the same load, and no other bee has become her.
+spec fn leaves_player_alone(before: Comb, after: Comb) -> Bool {
+  every place: Place {
+    if before.role_at(place) == :player or after.role_at(place) == :player {
+      after.spots[place].bee == before.spots[place].bee
+    }
+  }
+}
 
 pub fn Hive.new(seed: u64) -> Hive {
   var hive = Hive.empty(seed)
@@ -44,6 +64,8 @@ fn Hive.empty(seed: u64) -> Hive {
 }
 
 fn Hive.scatter(edit self, role: Role, count: Size, center: Place, radius: Int) {
+  proved require role is :resting | :receiver | :nurse
+
   free = hex.places.filter(place => @comb.is_free(place) and hex.distance(place, center) <= radius)
   for place in @rng.sample(free, count) { @comb.enter(place, Bee { role }) }
 }
@@ -52,6 +74,8 @@ pub fn Hive.is_over(self) -> Bool { @now == autumn }
 
 fn Hive.pass_turn(edit self) {
   require not @is_over()
+
+  claim @now == old @now + 1
 
   @now += 1
   @let_bees_act()
@@ -76,6 +100,10 @@ fn Hive.let_bees_act(edit self) {
 
 // Does one bee's work for a turn, and returns where she steps to, if anywhere.
 fn Hive.act(edit self, place: Place, role: Role) -> Place? {
+  proved require @comb.role_at(place) == role
+
+  claim if result is some(next) { role != :player and @comb.role_at(next) != :player }
+
   match role {
     :player => none
     :receiver => @work_as_receiver(place)
@@ -93,6 +121,10 @@ fn Hive.act(edit self, place: Place, role: Role) -> Place? {
 // A bee with somewhere to go takes a clear step if there is one. Otherwise she goes around, or
 // pushes past anyone but the player.
 fn Hive.step_toward(edit self, from: Place, goal: Place) -> Place? {
+  claim if result is some(next) {
+    hex.distance(from, next) == 1 and @comb.role_at(next) != :player
+  }
+
   remaining = hex.distance(from, goal)
   ways = hex.neighbors(from)
     .filter(way => hex.distance(way, goal) <= remaining and @comb.role_at(way) != :player)

@@ -156,6 +156,13 @@ test "a waiting forager stays beside the player" {
   }
 }
 
+test "a player who stands in the foragers' way all summer is never pushed" {
+  var hive = Hive.new(1)
+  while not hive.is_over() {
+    expect hive.play(:wait) == :waited and hive.player() == hex.at(1, 3)
+  }
+}
+
 fn is_forager(role: Role) -> Bool { not (role is :player | :receiver | :nurse) }
 
 test "whatever the player does, no bee is lost or made" (seed: u64, actions: List<Action>) {

@@ -4,6 +4,8 @@ part of hive
 const turns_per_meal = 8
 
 fn Hive.work_as_receiver(edit self, place: Place) -> Place? {
+  proved require @comb.role_at(place) == :receiver
+
   if @comb.carried_at(place) is not none { return @carry_to_storage(place) }
 
   caller = @longest_trembling() else return @wander(place, door, floor_radius + 1)
@@ -15,6 +17,8 @@ fn Hive.work_as_receiver(edit self, place: Place) -> Place? {
 
 // If the comb is full, she holds her load until a cell has been eaten empty.
 fn Hive.carry_to_storage(edit self, place: Place) -> Place? {
+  proved require @comb.role_at(place) == :receiver
+
   if @comb.has_room(place) {
     @comb.store(place)
     return none

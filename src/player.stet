@@ -20,14 +20,27 @@ pub table Refusal | message: Str {
 }
 
 pub fn Hive.player(self) -> Place {
+  claim @comb.role_at(result) == :player
+
   hex.places.first_where(place => @comb.role_at(place) == :player)
     else panic("the player never leaves")
+}
+
+// The player ends up where she walked to, or else where she stood.
+spec fn goes_as_told(before: Comb, action: Action, after: Comb) -> Bool {
+  every start: Place {
+    end = if action is :walk(direction) { hex.step(start, direction) else start } else { start }
+    if before.role_at(start) == :player { after.role_at(end) == :player }
+  }
 }
 
 pub fn Hive.play(edit self, action: Action) -> Deed {
   // A mistaken key costs nothing, and nothing changes once autumn has come.
   claim if fails { identical(self, old self) }
   claim if old @now == autumn { fails }
+
+  // Nobody pushes the player.
+  claim if succeeds { goes_as_told(old @comb, action, @comb) }
 
   if @is_over() { fail Refusal.season_over }
 
@@ -40,12 +53,24 @@ pub fn Hive.play(edit self, action: Action) -> Deed {
   }
 
   turns = if deed is :squeezed_past { squeeze_turns } else { 1 }
-  for _ in 0..min(turns, autumn - @now) { @pass_turn() }
+  for _ in 0..min(turns, autumn - @now) {
+    invariant goes_as_told(old @comb, action, @comb)
+
+    @pass_turn()
+  }
 
   deed
 }
 
 fn Hive.walk(edit self, direction: Direction) -> Deed {
+  // She and any bee in her way trade places, and are otherwise just as they were.
+  claim every start: Place {
+    if (old @comb).role_at(start) == :player and hex.step(start, direction) is some(end) {
+      @comb.spots[end].bee == (old @comb).spots[start].bee
+        and @comb.spots[start].bee == (old @comb).spots[end].bee
+    }
+  }
+
   here = @player()
   next = hex.step(here, direction) else fail Refusal.edge
   is_clear = @comb.is_free(next)
