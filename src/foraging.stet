@@ -7,6 +7,22 @@ const turns_per_recruit = 3
 
 data Flight { lands_at: Int, trip: Trip }
 
+// All that there is to a waiting forager, apart from whether she's been tasted.
+data Waiter { landed_at: Int, trip_turns: Int, load: Load? }
+
+spec fn waiter_of(bee: Bee?) -> Waiter? {
+  some(Bee { role: :waiting(arrival), load }) = bee else return none
+  Waiter { landed_at: arrival.landed_at, trip_turns: arrival.trip_turns, load }
+}
+
+// Those who have landed are exactly those who wait on the comb, and those who have been unloaded.
+spec fn are_accounted_for(landed: [Waiter], wax: Comb, unloaded: [Waiter]) -> Bool {
+  every waiter: Waiter {
+    waiting = wax.spots.count(spot => waiter_of(spot.bee) == waiter)
+    landed.count_of(waiter) == waiting + unloaded.count_of(waiter)
+  }
+}
+
 // The game opens as a scout comes home from each field.
 fn Hive.send_first_scouts(edit self) {
   for order, flower in Flower.all {
@@ -43,10 +59,16 @@ fn Hive.head_out(edit self, place: Place, flower: Flower) -> Place? {
 fn Hive.land_foragers(edit self) {
   now = @now
   for landing in @flights.filter(flight => flight.lands_at <= now) {
+    invariant are_accounted_for(@landed, @comb, @unloaded)
+
     place =
       hex.nearest(door, spot => @comb.is_free(spot)) else panic("there are more cells than bees")
     arrival = Arrival { landed_at: now, trip_turns: landing.trip.turns }
     @comb.enter(place, Bee { role: :waiting(arrival), load: landing.trip.load })
+    @landed = proof_only(
+      @landed
+        + [Waiter { landed_at: @now, trip_turns: landing.trip.turns, load: landing.trip.load }]
+    )
   }
 
   @flights.retain(flight => flight.lands_at > now)
@@ -60,6 +82,8 @@ fn Hive.look_for_receiver(edit self, place: Place) -> Place? {
 
 // The bee at `taker` unloads the forager at `giver`, who then makes up her mind.
 fn Hive.unload(edit self, giver: Place, taker: Place) -> Decision {
+  proved require @comb.role_at(taker) is some(:player | :receiver)
+
   // It's her own wait and her own load that decide, and she then does as she decided.
   claim (old @comb).spots[giver].bee is some(Bee { role: :waiting(landed), load: some(brought) })
     and result == forager.decide(@now - landed.landed_at, brought.sweetness)
@@ -73,6 +97,9 @@ fn Hive.unload(edit self, giver: Place, taker: Place) -> Decision {
   some(:waiting(arrival)) = @comb.role_at(giver) else panic("only a waiting forager is unloaded")
   load = @comb.carried_at(giver) else panic("a waiting forager has a load")
   decision = forager.decide(@now - arrival.landed_at, load.sweetness)
+  @unloaded = proof_only(
+    @unloaded + [Waiter { landed_at: arrival.landed_at, trip_turns: arrival.trip_turns, load }]
+  )
   @comb.hand_over(giver, taker)
   @comb.set_role(giver, match decision {
     :dance =>

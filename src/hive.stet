@@ -25,7 +25,15 @@ pub type Hive {
   fields: Fields,
   flights: List<Flight> = [],
   rng: Rng,
+  // Every forager who has landed, and every one who has been unloaded, as she was at that moment.
+  landed: ProofOnly<List<Waiter>> = proof_only([]),
+  unloaded: ProofOnly<List<Waiter>> = proof_only([]),
 }
+  // A forager waits until she's unloaded, and keeps the landing time, trip and load that she came
+  // with.
+  claim are_accounted_for(@landed, @comb, @unloaded)
+  // Nor can her wait be changed by setting the clock.
+  claim every method except [play, pass_turn] { @now == old @now }
   // There's at most one player.
   claim every one: Place {
     every other: Place {

@@ -39,6 +39,11 @@ pub fn Hive.play(edit self, action: Action) -> Deed {
   claim if fails { identical(self, old self) }
   claim if old @now == autumn { fails }
 
+  // An action takes a turn, and a squeeze takes two.
+  claim if succeeds {
+    @now == min(old @now + if result is :squeezed_past { 2 } else { 1 }, autumn)
+  }
+
   // Nobody pushes the player.
   claim if succeeds { goes_as_told(old @comb, action, @comb) }
 
@@ -87,6 +92,11 @@ fn Hive.taste(edit self) -> Deed {
   if offers.is_empty() { fail Refusal.no_forager }
 
   for (place, arrival) in offers {
+    invariant are_accounted_for(@landed, @comb, @unloaded)
+    invariant every at: Place {
+      waiter_of(@comb.spots[at].bee) == waiter_of((old @comb).spots[at].bee)
+    }
+
     @comb.set_role(place, :waiting(Arrival { ..arrival, is_tasted: true }))
   }
 
