@@ -85,6 +85,10 @@ fn Hive.pass_turn(edit self) {
 
   claim @now == old @now + 1
 
+  // The other receivers take the longest wait first, and never start a dance.
+  claim before Hive.unload(colony, giver, _) { colony.is_next_in_line(giver) }
+  claim Hive.unload never returned :dance
+
   @now += 1
   @let_bees_act()
   @land_foragers()

@@ -86,6 +86,20 @@ test "another receiver unloads a forager only once she trembles, and then stores
   expect hive.comb.drops_in_cells() + hive.comb.drops_eaten == 5
 }
 
+test "another receiver takes the longest wait first, wherever that forager stands" {
+  (longer, shorter) = each((giver, hex.at(4, 3)), (hex.at(4, 3), giver))
+  var hive = Hive.empty(1)
+  hive.now = 30
+  for (place, landed_at) in [(longer, Turn(0)), (shorter, Turn(1))] {
+    role: Role = :waiting(Arrival { landed_at, trip_turns: 25 })
+    hive.comb.enter(place, Bee { role, load: linden(7) })
+  }
+
+  hive.comb.enter(taker, Bee { role: :receiver })
+  expect hive.work_as_receiver(taker) is none
+  expect hive.comb.carried_at(longer) is none and hive.comb.carried_at(shorter) == linden(7)
+}
+
 test "the colony eats from the cell that's closest to the brood" {
   var hive = Hive.empty(1)
   hive.fill(hex.at(5, 0), linden(3))

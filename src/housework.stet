@@ -28,7 +28,22 @@ fn Hive.carry_to_storage(edit self, place: Place) -> Place? {
   @step_toward(place, try cell)
 }
 
+// How long the bee at a place has waited to be unloaded, which is 0 unless she's a waiting forager.
+spec fn Hive.wait_at(self, place: Place) -> Int {
+  if @comb.role_at(place) is some(:waiting(arrival)) { @now - arrival.landed_at } else { 0 }
+}
+
+// She has waited 24 turns, and nobody has waited longer.
+spec fn Hive.is_next_in_line(self, place: Place) -> Bool {
+  @wait_at(place) >= 24 and every other: Place { @wait_at(other) <= @wait_at(place) }
+}
+
 fn Hive.longest_trembling(self) -> Place? {
+  claim match result {
+    some(caller) => @is_next_in_line(caller)
+    none => every place: Place { @wait_at(place) < 24 }
+  }
+
   trembling = hex.places.filter_map(place => {
     some(:waiting(arrival)) = @comb.role_at(place) else return none
     if @now - arrival.landed_at >= forager.tremble_wait { (arrival.landed_at, place) } else { none }
