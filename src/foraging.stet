@@ -10,6 +10,10 @@ data Flight { lands_at: Int, trip: Trip }
 // All that there is to a waiting forager, apart from whether she's been tasted.
 data Waiter { landed_at: Int, trip_turns: Int, load: Load? }
 
+spec fn waiter_from(trip: Trip, landed_at: Turn) -> Waiter {
+  Waiter { landed_at, trip_turns: trip.turns, load: trip.load }
+}
+
 spec fn waiter_of(bee: Bee?) -> Waiter? {
   some(Bee { role: :waiting(arrival), load }) = bee else return none
   Waiter { landed_at: arrival.landed_at, trip_turns: arrival.trip_turns, load }
@@ -39,6 +43,12 @@ fn Hive.send_scout(edit self) {
 
 // Sends the closest resting forager to a field. Those who have flowers of their own pay no heed.
 fn Hive.rouse_nearest(edit self, from: Place, flower: Flower) {
+  claim @resting_count() == max((old self).resting_count() - 1, 0)
+
+  prove every place: Place {
+    (@comb.spots[place].bee?.role == :resting) == (@comb.role_at(place) == :resting)
+  }
+
   if hex.nearest(from, place => @comb.role_at(place) == :resting) is some(recruit) {
     @comb.set_role(recruit, :leaving(flower))
   }
@@ -47,6 +57,17 @@ fn Hive.rouse_nearest(edit self, from: Place, flower: Flower) {
 // She can take off from beside the door, so nobody can block it by standing there.
 fn Hive.head_out(edit self, place: Place, flower: Flower) -> Place? {
   proved require @comb.role_at(place) == :leaving(flower)
+
+  // From beside the door she flies to her own flowers, and is due back when her trip ends.
+  claim if hex.distance(place, door) <= 1 {
+    @comb.is_free(place)
+      and @flights.last() is some(flight)
+      and @flights == old @flights + [flight]
+      and flight.trip.load.flower == flower
+      and flight.lands_at == @now + flight.trip.turns
+  } else {
+    @comb.spots == (old @comb).spots and @flights == old @flights
+  }
 
   if hex.distance(place, door) > 1 { return @step_toward(place, door) }
 
@@ -57,6 +78,11 @@ fn Hive.head_out(edit self, place: Place, flower: Flower) -> Place? {
 }
 
 fn Hive.land_foragers(edit self) {
+  // Every forager who is due lands once, with what she gathered, and her wait starts now.
+  spec due = (old @flights).filter(flight => flight.lands_at <= old @now)
+  claim @landed == old @landed + due.map(flight => waiter_from(flight.trip, @now))
+  claim @flights == (old @flights).filter(flight => flight.lands_at > @now)
+
   now = @now
   for landing in @flights.filter(flight => flight.lands_at <= now) {
     invariant are_accounted_for(@landed, @comb, @unloaded)
@@ -65,10 +91,7 @@ fn Hive.land_foragers(edit self) {
       hex.nearest(door, spot => @comb.is_free(spot)) else panic("there are more cells than bees")
     arrival = Arrival { landed_at: now, trip_turns: landing.trip.turns }
     @comb.enter(place, Bee { role: :waiting(arrival), load: landing.trip.load })
-    @landed = proof_only(
-      @landed
-        + [Waiter { landed_at: @now, trip_turns: landing.trip.turns, load: landing.trip.load }]
-    )
+    @landed = proof_only(@landed + [waiter_from(landing.trip, now)])
   }
 
   @flights.retain(flight => flight.lands_at > now)
@@ -111,6 +134,8 @@ fn Hive.unload(edit self, giver: Place, taker: Place) -> Decision {
   decision
 }
 
+spec fn Hive.resting_count(self) -> Int { @comb.spots.count(spot => spot.bee?.role == :resting) }
+
 fn Hive.dance(edit self, place: Place, dance: Dance) {
   proved require @comb.role_at(place) == :dancing(dance)
 
@@ -120,6 +145,15 @@ fn Hive.dance(edit self, place: Place, dance: Dance) {
       (old @comb).role_at(other) == :resting and @comb.role_at(other) == :leaving(dance.flower)
     }
   }
+
+  // Every third turn, it does recruit somebody, if anyone is resting.
+  spec was_resting = (old self).resting_count()
+  claim @resting_count()
+    == if (dance.turns_left - 1) % 3 == 0 { max(was_resting - 1, 0) } else { was_resting }
+
+  // The dancer keeps to her flowers.
+  claim @comb.role_at(place) == :leaving(dance.flower)
+    or (@comb.role_at(place) is some(:dancing(rest)) and rest.flower == dance.flower)
 
   turns_left = dance.turns_left - 1
   if turns_left % turns_per_recruit == 0 { @rouse_nearest(place, dance.flower) }

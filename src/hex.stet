@@ -57,5 +57,13 @@ pub fn neighbors(place: Place) -> List<Place> {
 
 // The closest place to `from` that's wanted, which may be `from` itself.
 pub fn nearest(from: Place, is_wanted: fn(Place) -> Bool) -> Place? {
+  claim if result is some(found) { is_wanted(found) }
+  claim every place: Place {
+    if is_wanted(place) {
+      result is some(found) and distance(from, found) <= distance(from, place)
+    }
+  }
+
+  prove every place: Place { places[place] == place }
   places.filter(place => is_wanted(place)).min_by(place => distance(from, place))
 }

@@ -47,6 +47,11 @@ pub fn Hive.play(edit self, action: Action) -> Deed {
   // Nobody pushes the player.
   claim if succeeds { goes_as_told(old @comb, action, @comb) }
 
+  // These are the only ways for a bee to get a new job, to fly out or to land.
+  claim never uses Comb.set_role except [Hive.unload, Hive.dance, Hive.send_scout, Hive.taste]
+  claim never uses Comb.leave except [Hive.head_out]
+  claim never uses Comb.enter except [Hive.land_foragers]
+
   if @is_over() { fail Refusal.season_over }
 
   deed: Deed = match action {
