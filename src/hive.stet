@@ -1,5 +1,5 @@
 // The whole colony, one turn at a time.
-part foraging, housework, player
+part foraging, housework, outcomes, player
 
 import random { Rng }
 import ./comb { Arrival, Bee, Comb, Dance, Role, door, floor_radius, nest }

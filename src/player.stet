@@ -39,6 +39,16 @@ pub fn Hive.play(edit self, action: Action) -> Deed {
   claim if fails { identical(self, old self) }
   claim if old @now == autumn { fails }
 
+  // What can be done is done, and the rest is refused for the right reason.
+  claim every here: Place {
+    if (old @comb).role_at(here) == :player {
+      match outcome(old @comb, here, old @now, action) {
+        :done(expected) => succeeds and result == expected
+        :refused(reason) => fails refusal and refusal == reason
+      }
+    }
+  }
+
   // An action takes a turn, and a squeeze takes two.
   claim if succeeds {
     @now == min(old @now + if result is :squeezed_past { 2 } else { 1 }, autumn)
@@ -90,6 +100,13 @@ fn Hive.walk(edit self, direction: Direction) -> Deed {
 
 // A taste is only a touch of the tongue, and takes none of the load.
 fn Hive.taste(edit self) -> Deed {
+  claim if fails { identical(self, old self) }
+
+  // It reaches no bee who isn't beside her.
+  claim every place: Place {
+    @comb.spots[place] == (old @comb).spots[place] or hex.distance((old self).player(), place) == 1
+  }
+
   offers = hex.neighbors(@player()).filter_map(place => {
     if @comb.role_at(place) is some(:waiting(arrival)) { (place, arrival) } else { none }
   })
