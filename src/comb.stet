@@ -52,6 +52,13 @@ pub type Comb {
     == @spots.sum(spot => drops_in_bee(spot))
       + @spots.sum(spot => drops_in(spot.stored))
       + @drops_eaten
+  // Only storing and eating change what a cell holds.
+  claim every method except [store, eat_drop] {
+    every place: Place { @spots[place].stored == (old @spots)[place].stored }
+  }
+  // The totals can't be used to hide a loss or a gain.
+  claim every method except [enter] { @drops_brought_home == old @drops_brought_home }
+  claim every method except [eat_drop] { @drops_eaten == old @drops_eaten }
 
 pub fn Comb.new() -> Comb { Comb {} }
 
@@ -120,11 +127,24 @@ pub fn Comb.hand_over(edit self, from: Place, to: Place) {
 pub fn Comb.store(edit self, place: Place) {
   proved require @spots[place].stored is none and zone_of(place) is :storage
 
+  claim @spots[place].stored == (old self).carried_at(place)
+  claim every other: Place { other == place or @spots[other] == (old @spots)[other] }
+
   bee = @spots[place].bee else panic("nobody is there to store")
   @spots[place] = Spot { stored: bee.load, bee: Bee { role: bee.role } }
 }
 
 pub fn Comb.eat_drop(edit self, place: Place) {
+  // One drop goes from that cell, and the rest of its nectar is as it was.
+  claim (old @spots)[place].stored is some(before) and match @spots[place].stored {
+    some(after) =>
+      after.drops == before.drops - 1 and Load { ..after, drops: before.drops } == before
+    none => before.drops == 1
+  }
+
+  claim @drops_eaten == old @drops_eaten + 1
+  claim every other: Place { other == place or @spots[other] == (old @spots)[other] }
+
   load = @spots[place].stored else panic("there's nothing there to eat")
   @spots[place].stored = Drops.of(load.drops - 1).map(drops => Load { ..load, drops })
   @drops_eaten += 1

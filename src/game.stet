@@ -74,7 +74,8 @@ spec fn honey_in_cell(spot: Spot) -> Int {
 pub fn Game.reckoning(self) -> Reckoning? {
   claim (result is none) == (@hive.now < autumn)
   claim if result is some(end) {
-    end.survives == (@hive.comb.spots.sum(spot => honey_in_cell(spot)) >= honey_needed)
+    end.comb == @hive.comb
+      and end.survives == (@hive.comb.spots.sum(spot => honey_in_cell(spot)) >= honey_needed)
   }
 
   if not @hive.is_over() { return none }

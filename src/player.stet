@@ -62,6 +62,9 @@ pub fn Hive.play(edit self, action: Action) -> Deed {
   claim never uses Comb.leave except [Hive.head_out]
   claim never uses Comb.enter except [Hive.land_foragers]
 
+  // Nectar leaves a cell only as a meal.
+  claim never uses Comb.eat_drop except [Hive.feed]
+
   if @is_over() { fail Refusal.season_over }
 
   deed: Deed = match action {
