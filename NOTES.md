@@ -1,6 +1,7 @@
 # Notes
 
 ## Open questions
+- Should noticing who returns late matter more? The spec has the player judge the fields by it, and it does warn of a fading one, but taste alone is enough to win. Over seeds 0 to 199, a bot that chooses by taste wins 187 summers, and 191 if it also heeds lateness. That gap could be chance. Widening it would mean changing the play.
 - Does time run while the player thinks? It doesn't here: each action is a turn.
 - May the player remember what she has sensed? She does here. Cells stay on the screen, dimly, as she last felt them, and may be out of date. Bees don't.
 - Does she know how much is stored? Only by counting: the total on the screen is of the cells that she remembers. The whole comb is shown once the game is over, and the fields never are.

@@ -1,6 +1,6 @@
 # The Receiving Bee
 
-A game for a terminal of at least 80 by 24. In a dark hive, you unload returning foragers and carry their nectar to empty cells. A forager unloaded quickly dances, and recruits others to her flowers. One left waiting gives up on them. You never see outside, so taste the loads and notice who comes home late. The comb must hold 2400 honey when autumn comes, after 720 turns.
+A game for a terminal of at least 80 by 24. In a dark hive, you unload returning foragers and carry their nectar to empty cells. A forager unloaded quickly dances, and recruits others to her flowers. One left waiting gives up on them. You never see outside, but a taste tells you how rich a field is, and late foragers that it's fading. The comb must hold 2400 honey when autumn comes, after 720 turns.
 
     stet build
     tmp/main        # a summer chosen by chance
@@ -31,6 +31,6 @@ These are about calls that return. That the game never panics is only tested.
 ## What's only tested
 - That a dance does find recruits, and that they fly out and come back.
 - The comb's geometry, the fields, the other bees, your memory, the keys, and all that's drawn.
-- That walks lengthen as the comb fills, and that your choices matter. A bot that chooses by taste and lateness wins at least 16 of 20 summers, and bots that unload just anyone win at most 5.
+- That walks lengthen as the comb fills, and that your choices matter. Bots that choose by taste win at least 16 of 20 summers, and bots that unload just anyone win at most 5. It isn't shown that heeding lateness helps: a bot that ignores it does about as well.
 
 It's checked at run time that a load is handed only to a neighbor who has none, that no bee flies out with a load, and that none lands on another.

@@ -11,7 +11,8 @@ pub type Bot =
   | contrary  // unloads only thin loads
   | obliging  // unloads the latest arrival, without a taste
   | fair      // unloads whoever has waited longest, without a taste
-  | choosy    // unloads only sweet loads that weren't late
+  | tasting   // unloads only sweet loads, however late they came
+  | choosy    // does the same, but keeps a late forager waiting until she won't dance
 
 const post = hex.at(1, 3)
 
@@ -29,7 +30,8 @@ pub fn Bot.choose(self, summer: Game) -> Action {
   }
 
   offers = felt.offers()
-  if self is :choosy | :contrary and offers.any(((_, offer)) => offer.sweetness is none) {
+  if self is :tasting | :choosy | :contrary
+      and offers.any(((_, offer)) => offer.sweetness is none) {
     return :taste
   }
 
@@ -44,6 +46,7 @@ fn Bot.wants(self, summer: Game, offer: Offer) -> Bool {
     :idle => false
     :obliging | :fair => true
     :contrary => offer.sweetness is some(sweetness) and sweetness <= 5
+    :tasting => offer.sweetness is some(sweetness) and sweetness >= 7
     :choosy => offer.sweetness is some(sweetness)
       and sweetness >= 7
       and not (summer.memory.is_late(offer.flower, offer.trip_turns)

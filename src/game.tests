@@ -6,7 +6,9 @@ fn wins(bot: Bot) -> Int {
   List.filled_by(summers, seed => bot.play_summer(u64(seed))).count(end => end.survives)
 }
 
-test "a player who chooses by taste and lateness usually wins" { expect wins(:choosy) >= 16 }
+test "a player who chooses by taste usually wins, whether or not she heeds lateness" {
+  expect wins(each(Bot.tasting, Bot.choosy)) >= 16
+}
 
 test "a player who unloads just anyone usually loses" {
   expect wins(each(Bot.obliging, Bot.fair)) <= 5
