@@ -34,6 +34,10 @@ pub type Hive {
   claim are_accounted_for(@landed, @comb, @unloaded)
   // Nor can her wait be changed by setting the clock.
   claim every method except [play, pass_turn] { @now == old @now }
+  // Nothing in the hive changes the trip of a forager who is still out.
+  claim every method {
+    every flight in old @flights { flight.lands_at <= @now or @flights.has(flight) }
+  }
   // There's at most one player.
   claim every one: Place {
     every other: Place {
@@ -85,9 +89,11 @@ fn Hive.pass_turn(edit self) {
 
   claim @now == old @now + 1
 
-  // The other receivers take the longest wait first, and never start a dance.
-  claim before Hive.unload(colony, giver, _) { colony.is_next_in_line(giver) }
-  claim Hive.unload never returned :dance
+  // No forager is left outside once she's due.
+  claim every flight in @flights { flight.lands_at > @now }
+
+  // Every unloading that isn't the player's is held to the claims of `work_as_receiver`.
+  claim never uses Hive.unload except [Hive.work_as_receiver]
 
   @now += 1
   @let_bees_act()
@@ -114,7 +120,9 @@ fn Hive.let_bees_act(edit self) {
 fn Hive.act(edit self, place: Place, role: Role) -> Place? {
   proved require @comb.role_at(place) == role
 
-  claim if result is some(next) { role != :player and @comb.role_at(next) != :player }
+  claim if result is some(next) {
+    hex.distance(place, next) == 1 and role != :player and @comb.role_at(next) != :player
+  }
 
   match role {
     :player => none

@@ -6,6 +6,10 @@ const turns_per_meal = 8
 fn Hive.work_as_receiver(edit self, place: Place) -> Place? {
   proved require @comb.role_at(place) == :receiver
 
+  // The other receivers take the longest wait first, and never start a dance.
+  claim before Hive.unload(colony, giver, _) { colony.is_next_in_line(giver) }
+  claim Hive.unload never returned :dance
+
   if @comb.carried_at(place) is not none { return @carry_to_storage(place) }
 
   caller = @longest_trembling() else return @wander(place, door, floor_radius + 1)
