@@ -86,6 +86,7 @@ fn Hive.land_foragers(edit self) {
   now = @now
   for landing in @flights.filter(flight => flight.lands_at <= now) {
     invariant are_accounted_for(@landed, @comb, @unloaded)
+    invariant tasted_count(@comb) <= tasted_count(old @comb)
 
     place =
       hex.nearest(door, spot => @comb.is_free(spot)) else panic("there are more cells than bees")

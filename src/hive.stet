@@ -38,6 +38,8 @@ pub type Hive {
   claim every method {
     every flight in old @flights { flight.lands_at <= @now or @flights.has(flight) }
   }
+  // Only the player's taste marks a load as tasted.
+  claim every method except [play, taste] { tasted_count(@comb) <= tasted_count(old @comb) }
   // There's at most one player.
   claim every one: Place {
     every other: Place {
@@ -106,6 +108,11 @@ fn Hive.let_bees_act(edit self) {
   // A bee who steps to a later place mustn't act again when the loop reaches it.
   var stepped_to = Set<Place>()
   for place in hex.places {
+    // The prover can find these by itself, but only after a long search.
+    invariant are_accounted_for(@landed, @comb, @unloaded)
+    invariant leaves_player_alone(old @comb, @comb)
+    invariant tasted_count(@comb) <= tasted_count(old @comb)
+
     role = @comb.role_at(place) else continue
     if stepped_to.has(place) { continue }
 

@@ -130,6 +130,21 @@ test "the player tastes a load, takes it, and carries it to an empty cell" {
   expect hive.now == 5 and hive.comb.honey() == 35
 }
 
+test "one taste reaches all six foragers around the player, and no others" {
+  var hive = Hive.empty(1)
+  hive.comb.enter(taker, Bee { role: :player })
+  role: Role = :waiting(Arrival { landed_at: 0, trip_turns: 25 })
+  for place in hex.neighbors(taker) + [door] {
+    hive.comb.enter(place, Bee { role, load: linden(7) })
+  }
+
+  expect hive.play(:taste) == :tasted
+  tasted = hex.places.filter(
+    place => hive.comb.role_at(place) is some(:waiting(arrival)) and arrival.is_tasted
+  )
+  expect tasted == hex.neighbors(taker)
+}
+
 test "squeezing past a bee takes two turns" {
   var hive = hive_with_forager(0, linden(7))
   expect hive.play(:walk(:left)) == :squeezed_past and hive.now == 2 and hive.player() == giver

@@ -101,6 +101,10 @@ fn Hive.walk(edit self, direction: Direction) -> Deed {
   if is_clear { :walked } else { :squeezed_past }
 }
 
+spec fn tasted_count(wax: Comb) -> Int {
+  wax.spots.count(spot => spot.bee?.role is some(:waiting(arrival)) and arrival.is_tasted)
+}
+
 // A taste is only a touch of the tongue, and takes none of the load.
 fn Hive.taste(edit self) -> Deed {
   claim if fails { identical(self, old self) }

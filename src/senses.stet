@@ -27,6 +27,21 @@ pub fn sense(wax: Comb, here: Place, now: Turn) -> Senses {
       and (touch.bee is none) == wax.is_free(touch.place)
   }
 
+  // What she senses of a waiting forager is true, and includes the sweetness only after a taste.
+  claim every touch in result.beside {
+    if wax.spots[touch.place].bee is some(Bee { role: :waiting(arrival), load: some(load) }) {
+      touch.bee is some(:waiting(offer))
+        and (offer.flower, offer.drops, offer.trip_turns)
+          == (load.flower, load.drops, arrival.trip_turns)
+        and arrival.landed_at + offer.waited == now
+        and if arrival.is_tasted {
+          offer.sweetness == load.sweetness
+        } else {
+          offer.sweetness is none
+        }
+    }
+  }
+
   Senses {
     now,
     carried: wax.carried_at(here),

@@ -18,3 +18,16 @@ test "sweetness is known only after a taste" {
   expect sense(comb_with_forager(true), hex.at(3, 3), 14).offers()[0].1
     == Offer { ..offer, sweetness: 7 }
 }
+
+test "every other bee is sensed as what she is, and a forager by her own flower" {
+  (role, presence): (comb.Role, Presence) = each(
+    (:receiver, :receiver),
+    (:nurse, :nurse),
+    (:resting, :resting),
+    (:leaving(:heather), :leaving(:heather)),
+    (:dancing(comb.Dance { flower: :thistle, turns_left: 4 }), :dancing(:thistle)),
+  )
+  var wax = Comb.new()
+  wax.enter(hex.at(2, 3), Bee { role })
+  expect sense(wax, hex.at(3, 3), 14).beside.filter_map(touch => touch.bee) == [presence]
+}
