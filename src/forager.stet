@@ -18,6 +18,9 @@ pub fn dance_limit(sweetness: Sweetness) -> Int { 7 + sweetness }
 pub fn patience(sweetness: Sweetness) -> Int { 10 + 2 * sweetness }
 
 pub fn decide(wait: Int, sweetness: Sweetness) -> Decision {
+  claim (result is :dance) == (wait <= 7 + sweetness)
+  claim (result is :give_up) == (wait > 10 + 2 * sweetness)
+
   // Whatever she carries, the player can make her dance, and can make her give up.
   claim if wait <= 8 { result is :dance }
   claim if wait > 28 { result is :give_up }

@@ -69,6 +69,22 @@ test "with no dance to follow, a scout sets out now and then" {
   expect hive.count(role => role is :resting) == 3
 }
 
+test "all summer, a scout sets out every 15 turns, and takes the next field in turn" {
+  var hive = Hive.empty(1), turns = List<Int>(), fields = List<Flower>()
+  while not hive.is_over() {
+    (hive.comb, hive.flights) = (Comb.new(), [])
+    hive.comb.enter(taker, Bee { role: :resting })
+    hive.pass_turn()
+    for flower in Flower.all.filter(scouted => hive.working(scouted) > 0) {
+      turns.push(hive.now)
+      fields.push(flower)
+    }
+  }
+
+  expect turns == List.filled_by(48, index => 15 * (index + 1))
+  for first in 0..=fields.size - 5 { expect Set.of(fields[first..first + 5]).size == 5 }
+}
+
 fn Hive.fill(edit self, cell: Place, load: Load) {
   @comb.enter(cell, Bee { role: :receiver, load })
   if @comb.has_room(cell) { @comb.store(cell) }
@@ -106,6 +122,15 @@ test "the colony eats from the cell that's closest to the brood" {
   hive.fill(hex.at(10, 3), linden(3))
   hive.pass_turns(2 * turns_per_meal)
   expect hive.comb.spots[hex.at(10, 3)].stored?.drops == 3 and hive.comb.drops_eaten == 2
+}
+
+test "all summer, the colony eats a drop every 8 turns" {
+  var hive = Hive.empty(1)
+  for cell in hex.places.filter(place => Comb.new().has_room(place)) { hive.fill(cell, linden(3)) }
+  while not hive.is_over() {
+    hive.pass_turn()
+    expect hive.comb.drops_eaten == hive.now / 8
+  }
 }
 
 test "on a full comb, a receiver keeps her load until a cell is eaten empty" {

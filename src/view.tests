@@ -94,6 +94,16 @@ test "no time passes behind the help, or the question about quitting" {
   expect screen_after(each("s?ddd\r", "sqdddn")) == screen_after("s")
 }
 
+test "q asks before it abandons a summer, unless the terminal is too small to play in" {
+  (columns, has_quit) = each((80, false), (79, true))
+  var state = playing(), session = ui.Session.new((columns, 24))
+  state.play(:wait)
+  _ = session.render((edit provider) => with ui.View = edit provider { show(edit state) })
+  session.send_keys("q")
+  _ = session.render((edit provider) => with ui.View = edit provider { show(edit state) })
+  expect session.has_quit() == has_quit
+}
+
 fn at_autumn(bot: Bot, seed: u32 = 1) -> App {
   var state = playing(seed)
   while state.game.reckoning() is none { state.play(bot.choose(state.game)) }
