@@ -37,6 +37,10 @@ fn Hive.send_first_scouts(edit self) {
 // Now and then a resting forager tries a field by herself, which is how new blooms are found.
 // Scouts take the fields in turn, so that bad luck can't hide one for long.
 fn Hive.send_scout(edit self) {
+  claim every place: Place {
+    @comb.spots[place] == (old @comb).spots[place] or (old @comb).role_at(place) == :resting
+  }
+
   flower = Flower.all[@now / turns_per_scout % Flower.all.size]
   @rouse_nearest(door, flower)
 }

@@ -46,8 +46,13 @@ pub type Hive {
       if @comb.role_at(one) == :player and @comb.role_at(other) == :player { one == other }
     }
   }
-  // Only her own actions move the player, or change her load. `unload` changes it if she's the
-  // taker.
+  // She moves only by walking.
+  claim every method except [play, walk] {
+    every place: Place {
+      (@comb.role_at(place) == :player) == ((old @comb).role_at(place) == :player)
+    }
+  }
+  // Only her own actions change her load. `unload` does if she's the taker.
   claim every method except [play, walk, receive_from, store, unload] {
     leaves_player_alone(old @comb, @comb)
   }

@@ -109,9 +109,11 @@ spec fn tasted_count(wax: Comb) -> Int {
 fn Hive.taste(edit self) -> Deed {
   claim if fails { identical(self, old self) }
 
-  // It reaches no bee who isn't beside her.
+  // It reaches only the foragers who wait beside her.
   claim every place: Place {
-    @comb.spots[place] == (old @comb).spots[place] or hex.distance((old self).player(), place) == 1
+    @comb.spots[place] == (old @comb).spots[place]
+      or (hex.distance((old self).player(), place) == 1
+        and (old @comb).role_at(place) is some(:waiting(_)))
   }
 
   offers = hex.neighbors(@player()).filter_map(place => {
