@@ -18,19 +18,33 @@ A game for a terminal of at least 80 by 24. In a dark hive, you unload returning
 For a first load in summer 1, press Enter, then `ssssst2dddd`, and then Space.
 
 ## What's proved
+**Nectar**
 - Every drop brought home is in a bee, in a cell or recorded as eaten.
-- Nectar is stored only in an empty cell, and never on the dance floor or among the brood.
-- When a forager is unloaded, her own wait and her load's sweetness decide whether she starts to dance, sets off for her flowers, or rests. Within 8 turns she always dances, and after 28 she always gives up. A longer wait or a thinner load never makes her keener.
-- If a dance gives another bee a new job, she was resting, and is sent to the dancer's flowers.
-- What you sense is the same whatever lies more than a step away.
+- Nectar is stored only in an empty cell, and never on the dance floor or among the brood. It then stays as it is until it's eaten.
 - There's a verdict only in autumn, and the colony lives exactly when its cells then hold enough.
-- A refused action changes nothing in the hive.
 
-These are about calls that return. That the game never panics is only tested.
+**Foragers**
+- A forager lands when she's due, with the load that she gathered, and waits until she's unloaded. Nothing changes her landing time, her trip or her load meanwhile. Bees have no names, so the proof knows her by those three together.
+- When she's unloaded, that wait and that load's sweetness decide whether she starts to dance, sets off for her flowers, or rests. Within 8 turns she always dances, and after 28 she always gives up. A longer wait or a thinner load never makes her keener.
+- Every third turn of a dance recruits one bee, if any is resting, and sends her to the dancer's flowers. It changes no other bee's job. A bee who takes off flies to the flowers that she was sent to.
+- Another receiver unloads only a forager who has waited at least 24 turns, and whom nobody has outwaited. That never starts a dance.
+
+**You**
+- What you sense is the same whatever lies more than a step away. So is what you're told of an action, or why it's refused.
+- Your memory starts from what you first sense, and a turn adds only what you sense at its end. It learns nothing of a cell more than a step away, or of a field unless one of its foragers waits beside you.
+- You sense a waiting forager's true flower, drops, trip and wait, and her sweetness only once she's been tasted.
+- Nobody pushes you, takes your load or hands you one unasked.
+- An action that's possible is accepted, and takes one turn, or two for a squeeze unless autumn comes first. A refused one changes nothing in the hive or in your memory.
+
+## Where the proofs stop
+- They're about calls that return. That the game never panics is only tested.
+- They end at your senses and memory, and don't cover the screen or the keys.
+- They take the comb's geometry as given: what a step is, and where the floor and the brood lie.
+- Those about other bees say what a bee does when she acts. That she gets her turn and finds her way is only tested.
 
 ## What's only tested
-- That a dance does find recruits, and that they fly out and come back.
-- The comb's geometry, the fields, the other bees, your memory, the keys, and all that's drawn.
+- The screen. At each move of one whole summer, it's the same when the fields and everything beyond your touch are swapped for another summer's. It draws cells as you last touched them, and only the bees beside you.
+- The keys, the geometry, the fields, when scouts set out and meals are eaten, and what your memory makes of what you sense.
 - That walks lengthen as the comb fills, and that your choices matter. Bots that choose by taste win at least 16 of 20 summers, and bots that unload just anyone win at most 5. It isn't shown that heeding lateness helps: a bot that ignores it does about as well.
 
 It's checked at run time that a load is handed only to a neighbor who has none, that no bee flies out with a load, and that none lands on another.
