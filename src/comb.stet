@@ -102,6 +102,8 @@ pub fn Comb.leave(edit self, place: Place) {
 
 // Moves the bee at `from`. If another is in her way, they trade places.
 pub fn Comb.move(edit self, from: Place, to: Place) {
+  claim @spots[to].bee == (old @spots)[from].bee and @spots[from].bee == (old @spots)[to].bee
+
   mover = @spots[from].bee
   @spots[from].bee = @spots[to].bee
   @spots[to].bee = mover

@@ -38,6 +38,12 @@ pub type Hive {
   claim every method {
     every flight in old @flights { flight.lands_at <= @now or @flights.has(flight) }
   }
+  // Her flight ends only in her landing, with what she gathered. `play` may span two turns.
+  claim every method except [play] {
+    every flight in old @flights {
+      @flights.has(flight) or @landed.has(waiter_from(flight.trip, @now))
+    }
+  }
   // Only the player's taste marks a load as tasted.
   claim every method except [play, taste] { tasted_count(@comb) <= tasted_count(old @comb) }
   // There's at most one player.
