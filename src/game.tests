@@ -1,4 +1,6 @@
 import ./bots { Bot }
+import ./comb { Arrival, Bee }
+import ./nectar { Load }
 
 const summers = 20
 
@@ -32,6 +34,21 @@ test "the walk to an empty cell at least doubles over a good summer" {
   }
 
   expect walks.last_items(5).sum() >= 2 * walks.first_items(5).sum()
+}
+
+fn forager_with(load: Load) -> Bee {
+  Bee { role: :waiting(Arrival { landed_at: 0, trip_turns: 25 }), load }
+}
+
+test "a taste isn't lost when another receiver unloads that forager in the same turn" {
+  bees = [
+    (hex.at(2, 3), forager_with(Load { flower: :bramble, sweetness: 9, drops: 5 })),
+    (hex.at(3, 3), Bee { role: :receiver }),
+  ]
+
+  var summer = Game { hive: hive.staged(1, 27, hex.at(1, 3), bees), memory: Memory.new() }
+  expect summer.play(:taste) == :tasted and summer.senses().offers().is_empty()
+  expect summer.memory.flowers.get(:bramble)?.taste?.sweetness == 9
 }
 
 // The player keeps her memory and her surroundings. The rest of the hive, and the fields, are

@@ -228,6 +228,15 @@ test "whatever the player does, no bee is lost or made" (seed: u64, actions: Lis
   }
 }
 
+// The player stands at `here`, with these bees about her.
+pub fn staged(seed: u64, now: Turn, here: Place, bees: [(Place, Bee)]) -> Hive {
+  var hive = Hive.empty(seed)
+  hive.now = now
+  hive.comb.enter(here, Bee { role: :player })
+  for (place, bee) in bees { hive.comb.enter(place, bee) }
+  hive
+}
+
 // A hive that shares with `near` only the time, and the seven cells around the player.
 pub fn spliced(near: Hive, far: Hive) -> Hive {
   Hive { ..far, comb: comb.spliced(near.comb, near.player(), far.comb), now: near.now }
