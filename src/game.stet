@@ -1,6 +1,6 @@
 // One summer, from the player's side. The hive itself is private, so the screen can show only what
 // she senses and remembers, until autumn comes.
-import ./comb { Comb, Spot }
+import ./comb { Bee, Comb, Spot }
 import ./hex { Place }
 import ./hive { Action, Deed, Hive }
 import ./memory { Memory }
@@ -60,6 +60,16 @@ pub fn Game.play(edit self, action: Action) -> Deed {
     identical(self, old self)
   } else {
     identical(@memory, noted(old @memory, @senses()))
+  }
+
+  // No taste is wasted, whatever becomes of the forager during that turn.
+  claim if succeeds and action is :taste {
+    every place in hex.neighbors((old @hive).player()) {
+      if (old @hive).comb.spots[place].bee
+          is some(Bee { role: :waiting(arrival), load: some(load) }) {
+        @memory.has_taste_since(load.flower, arrival.landed_at)
+      }
+    }
   }
 
   deed = @hive.play(action)

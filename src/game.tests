@@ -1,5 +1,5 @@
 import ./bots { Bot }
-import ./comb { Arrival, Bee }
+import ./comb { Arrival }
 import ./nectar { Load }
 
 const summers = 20

@@ -25,6 +25,11 @@ pub fn Memory.new() -> Memory {
   Memory {}
 }
 
+// She recalls the taste of a load from these flowers that landed at that turn or later.
+pub spec fn Memory.has_taste_since(self, flower: Flower, turn: Int) -> Bool {
+  @flowers.get(flower) is some(known) and known.taste is some(taste) and taste.landed_at >= turn
+}
+
 pub fn Memory.note(edit self, felt: Senses) {
   claim every place: Place {
     @cells[place] == (old @cells)[place]
