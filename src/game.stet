@@ -12,9 +12,11 @@ import ./senses { Senses, sense }
 pub const honey_needed = 2400
 
 pub type Game { hive: Hive, pub readonly memory: Memory }
-  // All that's ever added to her memory is what she senses from where she then stands.
+  // All that's ever added to her memory is what she tastes, and senses from where she then stands.
   claim every method {
-    identical(@memory, old @memory) or identical(@memory, noted(old @memory, @senses()))
+    identical(@memory, old @memory)
+      or identical(@memory, noted(old @memory, @senses()))
+      or identical(@memory, noted(noted(old @memory, (old self).senses_with_taste()), @senses()))
   }
   // So she learns nothing about a cell that's more than a step away.
   claim every method {
@@ -26,8 +28,8 @@ pub type Game { hive: Hive, pub readonly memory: Memory }
   claim every method {
     every flower: Flower {
       @memory.flowers.get(flower) == (old @memory).flowers.get(flower)
-        or @senses().beside
-          .any(touch => touch.bee is some(:waiting(offer)) and offer.flower == flower)
+        or @senses().has_offer_from(flower)
+        or (old self).senses_with_taste().has_offer_from(flower)
     }
   }
 
@@ -55,9 +57,15 @@ pub fn Game.senses(self) -> Senses {
   sense(@hive.comb, @hive.player(), @hive.now)
 }
 
+fn Game.senses_with_taste(self) -> Senses {
+  sense(@hive.comb, @hive.player(), @hive.now, is_tasting: true)
+}
+
 pub fn Game.play(edit self, action: Action) -> Deed {
   claim if fails {
     identical(self, old self)
+  } else if action is :taste {
+    identical(@memory, noted(noted(old @memory, (old self).senses_with_taste()), @senses()))
   } else {
     identical(@memory, noted(old @memory, @senses()))
   }
@@ -72,7 +80,10 @@ pub fn Game.play(edit self, action: Action) -> Deed {
     }
   }
 
+  // A taste is felt at once, since the forager may be gone by the end of the turn.
+  tasted = if action is :taste { @senses_with_taste() } else { none }
   deed = @hive.play(action)
+  if tasted is some(felt) { @memory.note(felt) }
   @memory.note(@senses())
   deed
 }

@@ -30,6 +30,12 @@ pub spec fn Memory.has_taste_since(self, flower: Flower, turn: Int) -> Bool {
   @flowers.get(flower) is some(known) and known.taste is some(taste) and taste.landed_at >= turn
 }
 
+// This is true if there was nothing to taste.
+spec fn Memory.has_taste_of(self, touch: Touch, now: Turn) -> Bool {
+  some(:waiting(offer)) = touch.bee else return true
+  offer.sweetness is none or @has_taste_since(offer.flower, now - offer.waited)
+}
+
 pub fn Memory.note(edit self, felt: Senses) {
   claim every place: Place {
     @cells[place] == (old @cells)[place]
@@ -38,13 +44,24 @@ pub fn Memory.note(edit self, felt: Senses) {
   }
 
   claim every flower: Flower {
-    @flowers.get(flower) == (old @flowers).get(flower)
-      or felt.beside.any(touch => touch.bee is some(:waiting(offer)) and offer.flower == flower)
+    @flowers.get(flower) == (old @flowers).get(flower) or felt.has_offer_from(flower)
+  }
+
+  // She recalls what she tastes, and only a fresher taste replaces it.
+  claim every touch in felt.beside { @has_taste_of(touch, felt.now) }
+  claim every flower: Flower {
+    if (old @flowers).get(flower) is some(known) and known.taste is some(taste) {
+      @has_taste_since(flower, taste.landed_at)
+    }
   }
 
   @note_cell(felt.underfoot)
-  for touch in felt.beside { @note_cell(touch) }
-  for (_, offer) in felt.offers() { @note_offer(offer, felt.now) }
+  for at, touch in felt.beside {
+    invariant every earlier in felt.beside[..at] { @has_taste_of(earlier, felt.now) }
+
+    @note_cell(touch)
+    if touch.bee is some(:waiting(offer)) { @note_offer(offer, felt.now) }
+  }
 }
 
 fn Memory.note_cell(edit self, touch: Touch) {

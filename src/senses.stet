@@ -20,21 +20,21 @@ pub data Touch { place: Place, stored: Load?, bee: Presence? }
 
 pub data Senses { now: Turn, carried: Load?, underfoot: Touch, beside: List<Touch> }
 
-pub fn sense(wax: Comb, here: Place, now: Turn) -> Senses {
+pub fn sense(wax: Comb, here: Place, now: Turn, is_tasting: Bool = false) -> Senses {
   claim result.beside.map(touch => touch.place) == hex.neighbors(here)
   claim every touch in result.beside {
     touch.stored == wax.spots[touch.place].stored
       and (touch.bee is none) == wax.is_free(touch.place)
   }
 
-  // What she senses of a waiting forager is true, and includes the sweetness only after a taste.
+  // What she senses of a waiting forager is true, and includes the sweetness only with a taste.
   claim every touch in result.beside {
     if wax.spots[touch.place].bee is some(Bee { role: :waiting(arrival), load: some(load) }) {
       touch.bee is some(:waiting(offer))
         and (offer.flower, offer.drops, offer.trip_turns)
           == (load.flower, load.drops, arrival.trip_turns)
         and arrival.landed_at + offer.waited == now
-        and if arrival.is_tasted {
+        and if is_tasting or arrival.is_tasted {
           offer.sweetness == load.sweetness
         } else {
           offer.sweetness is none
@@ -45,27 +45,33 @@ pub fn sense(wax: Comb, here: Place, now: Turn) -> Senses {
   Senses {
     now,
     carried: wax.carried_at(here),
-    underfoot: feel(here, wax.spots[here], now),
-    beside: hex.neighbors(here).map(place => feel(place, wax.spots[place], now)),
+    underfoot: feel(here, wax.spots[here], now, is_tasting),
+    beside: hex.neighbors(here).map(place => feel(place, wax.spots[place], now, is_tasting)),
   }
 }
 
 // Two combs feel just the same, however they differ more than a step away.
-pub proof fn only_what_is_near_is_sensed(one: Comb, other: Comb, here: Place, now: Turn) {
+pub proof fn only_what_is_near_is_sensed(
+  one: Comb,
+  other: Comb,
+  here: Place,
+  now: Turn,
+  is_tasting: Bool,
+) {
   require every place: Place {
     if hex.distance(here, place) <= 1 { one.spots[place] == other.spots[place] }
   }
 
-  claim if sense(one, here, now) returns first {
-    if sense(other, here, now) returns second { first == second }
+  claim if sense(one, here, now, is_tasting) returns first {
+    if sense(other, here, now, is_tasting) returns second { first == second }
   }
 }
 
-fn feel(place: Place, spot: Spot, now: Turn) -> Touch {
-  Touch { place, stored: spot.stored, bee: spot.bee.map(bee => presence_of(bee, now)) }
+fn feel(place: Place, spot: Spot, now: Turn, is_tasting: Bool) -> Touch {
+  Touch { place, stored: spot.stored, bee: spot.bee.map(bee => presence_of(bee, now, is_tasting)) }
 }
 
-fn presence_of(bee: Bee, now: Turn) -> Presence {
+fn presence_of(bee: Bee, now: Turn, is_tasting: Bool) -> Presence {
   match bee.role {
     :player => :player
     :receiver => :receiver
@@ -78,12 +84,16 @@ fn presence_of(bee: Bee, now: Turn) -> Presence {
       :waiting(Offer {
         flower: load.flower,
         drops: load.drops,
-        sweetness: if arrival.is_tasted { load.sweetness } else { none },
+        sweetness: if is_tasting or arrival.is_tasted { load.sweetness } else { none },
         trip_turns: arrival.trip_turns,
         waited: now - arrival.landed_at,
       })
     }
   }
+}
+
+pub spec fn Senses.has_offer_from(self, flower: Flower) -> Bool {
+  @beside.any(touch => touch.bee is some(:waiting(offer)) and offer.flower == flower)
 }
 
 // The foragers who wait beside the player, in reading order.
