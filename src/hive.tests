@@ -85,6 +85,14 @@ test "all summer, a scout sets out every 15 turns, and takes the next field in t
   for first in 0..=fields.size - 5 { expect Set.of(fields[first..first + 5]).size == 5 }
 }
 
+test "a field doesn't lose its scout because nobody was resting when its turn came" {
+  var hive = Hive.empty(1)
+  hive.pass_turns(15)
+  hive.comb.enter(taker, Bee { role: :resting })
+  hive.pass_turns(15)
+  expect Flower.all.filter(flower => hive.working(flower) > 0) == [:clover]
+}
+
 fn Hive.fill(edit self, cell: Place, load: Load) {
   @comb.enter(cell, Bee { role: :receiver, load })
   if @comb.has_room(cell) { @comb.store(cell) }
