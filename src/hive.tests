@@ -93,6 +93,21 @@ test "a field doesn't lose its scout because nobody was resting when its turn ca
   expect Flower.all.filter(flower => hive.working(flower) > 0) == [:clover]
 }
 
+test "whenever foragers happen to be resting, any five scouts in a row try all five fields" (
+  is_resting_in_round: [Bool; 48],
+) {
+  var hive = Hive.empty(1), fields = List<Flower>()
+  for is_resting in is_resting_in_round {
+    (hive.comb, hive.flights) = (Comb.new(), [])
+    if is_resting { hive.comb.enter(taker, Bee { role: :resting }) }
+    hive.pass_turns(15)
+    fields += Flower.all.filter(flower => hive.working(flower) > 0)
+  }
+
+  expect fields.size == is_resting_in_round.count(is_resting => is_resting)
+  for first in 0..=fields.size - 5 { expect Set.of(fields[first..first + 5]).size == 5 }
+}
+
 fn Hive.fill(edit self, cell: Place, load: Load) {
   @comb.enter(cell, Bee { role: :receiver, load })
   if @comb.has_room(cell) { @comb.store(cell) }
