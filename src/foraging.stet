@@ -41,21 +41,23 @@ fn Hive.send_scout(edit self) {
     @comb.spots[place] == (old @comb).spots[place] or (old @comb).role_at(place) == :resting
   }
 
-  flower = Flower.all[@now / turns_per_scout % Flower.all.size]
-  @rouse_nearest(door, flower)
+  // If nobody is resting, the field keeps its turn.
+  flower = Flower.all[(Int(@last_scouted) + 1) % Flower.all.size]
+  if @rouse_nearest(door, flower) { @last_scouted = flower }
 }
 
 // Sends the closest resting forager to a field. Those who have flowers of their own pay no heed.
-fn Hive.rouse_nearest(edit self, from: Place, flower: Flower) {
+// Returns false if nobody is resting.
+fn Hive.rouse_nearest(edit self, from: Place, flower: Flower) -> Bool {
   claim @resting_count() == max((old self).resting_count() - 1, 0)
 
   prove every place: Place {
     (@comb.spots[place].bee?.role == :resting) == (@comb.role_at(place) == :resting)
   }
 
-  if hex.nearest(from, place => @comb.role_at(place) == :resting) is some(recruit) {
-    @comb.set_role(recruit, :leaving(flower))
-  }
+  recruit = hex.nearest(from, place => @comb.role_at(place) == :resting) else return false
+  @comb.set_role(recruit, :leaving(flower))
+  true
 }
 
 // She can take off from beside the door, so nobody can block it by standing there.
@@ -161,7 +163,7 @@ fn Hive.dance(edit self, place: Place, dance: Dance) {
     or (@comb.role_at(place) is some(:dancing(rest)) and rest.flower == dance.flower)
 
   turns_left = dance.turns_left - 1
-  if turns_left % turns_per_recruit == 0 { @rouse_nearest(place, dance.flower) }
+  if turns_left % turns_per_recruit == 0 { _ = @rouse_nearest(place, dance.flower) }
   @comb.set_role(
     place,
     if turns_left > 0 { :dancing(Dance { ..dance, turns_left }) } else { :leaving(dance.flower) },

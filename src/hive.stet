@@ -24,6 +24,7 @@ pub type Hive {
   pub readonly now: Turn = 0,
   fields: Fields,
   flights: List<Flight> = [],
+  last_scouted: Flower = :bramble,
   rng: Rng,
   // Every forager who has landed, and every one who has been unloaded, as she was at that moment.
   landed: ProofOnly<List<Waiter>> = proof_only([]),
