@@ -47,6 +47,21 @@ test "a dancer with nobody to recruit goes back alone" {
   expect hive.working(:linden) == 1
 }
 
+test "a dance in the crowd by the door is over in nine turns" {
+  var hive = Hive.new(3)
+  hive.pass_turns(5)
+  first = hex.neighbors(hive.player())
+      .first_where(place => hive.comb.role_at(place) is some(:waiting(_)))
+    else panic("nobody is waiting")
+  expect hive.play(:unload(first)) is :unloaded(_, :dance)
+
+  hive.pass_turns(7)
+  expect hive.count(role => role is :dancing(_)) == 1
+
+  hive.pass_turn()
+  expect hive.count(role => role is :dancing(_)) == 0
+}
+
 test "a forager comes home from her flowers, even if the player stands in the door" {
   var hive = Hive.empty(1)
   hive.comb.enter(door, Bee { role: :player })
