@@ -62,6 +62,37 @@ test "a dance in the crowd by the door is over in nine turns" {
   expect hive.count(role => role is :dancing(_)) == 0
 }
 
+fn Hive.turns_left_in_dances(self) -> List<Int> {
+  @comb.spots.filter_map(spot => {
+    some(:dancing(dance)) = spot.bee?.role else return none
+    dance.turns_left
+  })
+}
+
+// Dancers count their own turns, so they show a turn that's lost or taken twice.
+test "however a crowd jostles, a bee acts exactly once in each turn" (seed: u64) {
+  dancer = Bee { role: :dancing(Dance { flower: :linden, turns_left: 9 }) }
+  kinds: List<Bee?> = [
+    none,
+    dancer,
+    Bee { role: :leaving(:clover) },
+    Bee { role: :receiver, load: linden(3) },
+    Bee { role: :nurse },
+    Bee { role: :resting },
+  ]
+
+  var hive = Hive.empty(seed)
+  for place in hex.places {
+    if kinds[hive.rng.below(kinds.size)] is some(bee) { hive.comb.enter(place, bee) }
+  }
+
+  dancers = hive.count(role => role is :dancing(_))
+  for turns_left in reverse 1..9 {
+    hive.pass_turn()
+    expect hive.turns_left_in_dances() == List.filled(dancers, turns_left)
+  }
+}
+
 test "a forager comes home from her flowers, even if the player stands in the door" {
   var hive = Hive.empty(1)
   hive.comb.enter(door, Bee { role: :player })
