@@ -27,5 +27,5 @@
 - A trip is marked late if it took at least 6 turns more than the quickest that the player has met from that field.
 - Three other receivers unload foragers who have waited 24 turns, the longest first.
 - The colony eats a drop every 8 turns, from the cell closest to the brood. An empty comb does it no harm before autumn.
-- Walking into a bee trades places with her, and takes two turns. Nobody pushes the player.
+- Walking into a bee trades places with her, and takes two turns. Nobody pushes the player. Other bees push past each other, and each still acts once a turn.
 - Quitting a summer in progress asks first, unless the terminal is too small to play in. Nothing is saved.

@@ -117,20 +117,24 @@ fn Hive.pass_turn(edit self) {
 }
 
 fn Hive.let_bees_act(edit self) {
-  // A bee who steps to a later place mustn't act again when the loop reaches it.
-  var stepped_to = Set<Place>()
+  // These marks move with the bees, so each acts once, wherever she steps or is pushed to.
+  var has_acted = [false; hex.place_count]
   for place in hex.places {
     // The prover can find these by itself, but only after a long search.
     invariant are_accounted_for(@landed, @comb, @unloaded)
     invariant leaves_player_alone(old @comb, @comb)
     invariant tasted_count(@comb) <= tasted_count(old @comb)
 
-    role = @comb.role_at(place) else continue
-    if stepped_to.has(place) { continue }
+    while not has_acted[place] and @comb.role_at(place) is some(role) {
+      invariant are_accounted_for(@landed, @comb, @unloaded)
+      invariant leaves_player_alone(old @comb, @comb)
+      invariant tasted_count(@comb) <= tasted_count(old @comb)
 
-    if @act(place, role) is some(next) {
-      @comb.move(place, next)
-      stepped_to.add(next)
+      has_acted[place] = true
+      if @act(place, role) is some(next) {
+        @comb.move(place, next)
+        has_acted.swap(place, next)
+      }
     }
   }
 }
