@@ -26,7 +26,7 @@ For a first load in summer 1, press Enter, then `ssssst2dddd`, and then Space.
 **Foragers**
 - A forager lands when she's due, with the load that she gathered, and waits until she's unloaded. Nothing changes her landing time, her trip or her load meanwhile. Bees have no names, so the proof knows her by those three together.
 - When she's unloaded, that wait and that load's sweetness decide whether she starts to dance, sets off for her flowers, or rests. Within 8 turns she always dances, and after 28 she always gives up. A longer wait or a thinner load never makes her keener.
-- Every third turn of a dance recruits one bee, if any is resting, and sends her to the dancer's flowers. It changes no other bee's job. A bee who takes off flies to the flowers that she was sent to.
+- A dance lasts nine turns. Every third one recruits a bee, if any is resting, and sends her to the dancer's flowers. It changes no other bee's job. A bee who takes off flies to the flowers that she was sent to.
 - Another receiver unloads only a forager who has waited at least 24 turns, and whom nobody has outwaited. That never starts a dance.
 
 **You**

@@ -119,7 +119,7 @@ fn Hive.unload(edit self, giver: Place, taker: Place) -> Decision {
     and result == forager.decide(@now - landed.landed_at, brought.sweetness)
     and @comb.carried_at(taker) == brought
     and match result {
-      :dance => @comb.role_at(giver) is some(:dancing(started)) and started.flower == brought.flower
+      :dance => @comb.role_at(giver) == :dancing(Dance { flower: brought.flower, turns_left: 9 })
       :go_back => @comb.role_at(giver) == :leaving(brought.flower)
       :give_up => @comb.role_at(giver) == :resting
     }
@@ -158,9 +158,12 @@ fn Hive.dance(edit self, place: Place, dance: Dance) {
   claim @resting_count()
     == if (dance.turns_left - 1) % 3 == 0 { max(was_resting - 1, 0) } else { was_resting }
 
-  // The dancer keeps to her flowers.
-  claim @comb.role_at(place) == :leaving(dance.flower)
-    or (@comb.role_at(place) is some(:dancing(rest)) and rest.flower == dance.flower)
+  // The dance runs down a turn at a time, and then she sets off for her flowers.
+  claim if dance.turns_left > 1 {
+    @comb.role_at(place) == :dancing(Dance { ..dance, turns_left: dance.turns_left - 1 })
+  } else {
+    @comb.role_at(place) == :leaving(dance.flower)
+  }
 
   turns_left = dance.turns_left - 1
   if turns_left % turns_per_recruit == 0 { _ = @rouse_nearest(place, dance.flower) }
