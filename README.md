@@ -34,7 +34,7 @@ For a first load in summer 1, press Enter, then `ssssst2dddd`, and then Space.
 - Your memory starts from what you first sense, and a turn adds only what you taste, and what you sense at its end. It learns nothing of a cell more than a step away, or of a field unless one of its foragers waits beside you.
 - A taste always reaches your memory, even if the forager is gone by the end of the turn, unless you recall a fresher one from her field.
 - You sense a waiting forager's true flower, drops, trip and wait, and her sweetness only once she's been tasted.
-- Nobody pushes you, takes your load or hands you one unasked.
+- Nobody pushes you, takes your load or hands you one unasked. You carry a load from when you take it until you store it.
 - An action that's possible is accepted, and takes one turn, or two for a squeeze unless autumn comes first. A refused one changes nothing in the hive or in your memory.
 
 ## Where the proofs stop

@@ -34,6 +34,19 @@ spec fn goes_as_told(before: Comb, action: Action, after: Comb) -> Bool {
   }
 }
 
+// She carries what she took, nothing once she has stored it, and otherwise what she had.
+spec fn carries_as_told(had: Load?, deed: Deed, after: Comb) -> Bool {
+  every place: Place {
+    if after.role_at(place) == :player {
+      match deed {
+        :unloaded(load, _) => after.carried_at(place) == load
+        :stored(_) => after.carried_at(place) is none
+        else => after.carried_at(place) == had
+      }
+    }
+  }
+}
+
 pub fn Hive.play(edit self, action: Action) -> Deed {
   // A mistaken key costs nothing, and nothing changes once autumn has come.
   claim if fails { identical(self, old self) }
@@ -57,6 +70,10 @@ pub fn Hive.play(edit self, action: Action) -> Deed {
   // Nobody pushes the player.
   claim if succeeds { goes_as_told(old @comb, action, @comb) }
 
+  // Her load changes just as she's told.
+  spec had = (old @comb).carried_at((old self).player())
+  claim if succeeds { carries_as_told(had, result, @comb) }
+
   // These are the only ways for a bee to get a new job, to fly out or to land.
   claim never uses Comb.set_role except [Hive.unload, Hive.dance, Hive.send_scout, Hive.taste]
   claim never uses Comb.leave except [Hive.head_out]
@@ -78,6 +95,7 @@ pub fn Hive.play(edit self, action: Action) -> Deed {
   turns = if deed is :squeezed_past { squeeze_turns } else { 1 }
   for _ in 0..min(turns, autumn - @now) {
     invariant goes_as_told(old @comb, action, @comb)
+    invariant carries_as_told(had, deed, @comb)
 
     @pass_turn()
   }
