@@ -134,6 +134,11 @@ fn Hive.taste(edit self) -> Deed {
         and (old @comb).role_at(place) is some(:waiting(_)))
   }
 
+  // And it reaches all of them.
+  claim every place in hex.neighbors((old self).player()) {
+    if @comb.role_at(place) is some(:waiting(arrival)) { arrival.is_tasted }
+  }
+
   offers = hex.neighbors(@player()).filter_map(place => {
     if @comb.role_at(place) is some(:waiting(arrival)) { (place, arrival) } else { none }
   })
