@@ -62,6 +62,11 @@ fn Game.senses_with_taste(self) -> Senses {
 }
 
 pub fn Game.play(edit self, action: Action) -> Deed {
+  // The hive plays that action, once, and she's told what came of it.
+  claim Hive.play.calls.size == 1
+  claim before Hive.play(_, played) { played == action }
+  claim if succeeds { Hive.play returned result } else { Hive.play never returned _ }
+
   claim if fails {
     identical(self, old self)
   } else if action is :taste {
