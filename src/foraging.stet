@@ -10,7 +10,7 @@ data Flight { lands_at: Int, trip: Trip }
 // All that there is to a waiting forager, apart from whether she's been tasted.
 data Waiter { landed_at: Int, trip_turns: Int, load: Load? }
 
-spec fn waiter_from(trip: Trip, landed_at: Turn) -> Waiter {
+spec fn waiter_from(trip: Trip, landed_at: Int) -> Waiter {
   Waiter { landed_at, trip_turns: trip.turns, load: trip.load }
 }
 
@@ -25,6 +25,12 @@ spec fn are_accounted_for(landed: [Waiter], wax: Comb, unloaded: [Waiter]) -> Bo
     waiting = wax.spots.count(spot => waiter_of(spot.bee) == waiter)
     landed.count_of(waiter) == waiting + unloaded.count_of(waiter)
   }
+}
+
+// She lands at the first turn after `since` at which she's due.
+spec fn Hive.is_out_or_has_landed(self, flight: Flight, since: Turn) -> Bool {
+  due = max(flight.lands_at, since + 1)
+  if due > @now { @flights.has(flight) } else { @landed.has(waiter_from(flight.trip, due)) }
 }
 
 // The game opens as a scout comes home from each field.

@@ -39,7 +39,7 @@ pub type Hive {
   claim every method {
     every flight in old @flights { flight.lands_at <= @now or @flights.has(flight) }
   }
-  // Her flight ends only in her landing, with what she gathered. `play` may span two turns.
+  // Her flight ends only in her landing, with what she gathered. `play` has its own claim.
   claim every method except [play] {
     every flight in old @flights {
       @flights.has(flight) or @landed.has(waiter_from(flight.trip, @now))

@@ -74,6 +74,9 @@ pub fn Hive.play(edit self, action: Action) -> Deed {
   spec had = (old @comb).carried_at((old self).player())
   claim if succeeds { carries_as_told(had, result, @comb) }
 
+  // No forager is lost outside, even in an action of two turns.
+  claim every flight in old @flights { @is_out_or_has_landed(flight, old @now) }
+
   // These are the only ways for a bee to get a new job, to fly out or to land.
   claim never uses Comb.set_role except [Hive.unload, Hive.dance, Hive.send_scout, Hive.taste]
   claim never uses Comb.leave except [Hive.head_out]
@@ -96,6 +99,7 @@ pub fn Hive.play(edit self, action: Action) -> Deed {
   for _ in 0..min(turns, autumn - @now) {
     invariant goes_as_told(old @comb, action, @comb)
     invariant carries_as_told(had, deed, @comb)
+    invariant every flight in old @flights { @is_out_or_has_landed(flight, old @now) }
 
     @pass_turn()
   }
