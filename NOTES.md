@@ -1,10 +1,12 @@
 # Notes
 
 ## Open questions
-- Should noticing who returns late matter more? The spec has the player judge the fields by it, and it does warn of a fading one, but taste alone is enough to win. Over seeds 0 to 199, a bot that chooses by taste wins 187 summers, and 191 if it also heeds lateness. That gap could be chance. Widening it would mean changing the play.
+- Should noticing who returns late matter more? The spec has the player judge the fields by it, and it does warn of a fading one, but taste alone is enough to win. Over 2,000 summers, a bot that chooses by taste wins 94%, and 96% if it also heeds lateness. Widening that gap would mean changing the play.
+- Should a forager who's being tasted be kept for the player? She isn't here. After about one taste in 50, another bee has unloaded her or pushed her out of reach. The taste is remembered, but the load is gone, and the other foragers' numbers may have changed.
+- Should taking a load count as tasting it? It doesn't here: the screen shows the sweetness of what the player carries, but what she recalls of that field doesn't change.
 - Does time run while the player thinks? It doesn't here: each action is a turn.
 - May the player remember what she has sensed? She does here. Cells stay on the screen, dimly, as she last felt them, and may be out of date. Bees don't.
-- Does she know how much is stored? Only by counting: the total on the screen is of the cells that she remembers. The whole comb is shown once the game is over, and the fields never are.
+- Does she know how much is stored? Only by counting: the total on the screen is of the cells that she remembers. It misses meals that she hasn't felt, so on rare occasions it shows 2400 and the colony still dies. The whole comb is shown once the game is over, and the fields never are.
 - Who unloads a forager that the player never does? Here a few other receivers do, but only once it's too late for her to dance. So every dance is the player's doing.
 
 ## Rules that must always hold
@@ -28,4 +30,4 @@
 - Three other receivers unload foragers who have waited 24 turns, the longest first.
 - The colony eats a drop every 8 turns, from the cell closest to the brood. An empty comb does it no harm before autumn.
 - Walking into a bee trades places with her, and takes two turns. Nobody pushes the player. Other bees push past each other, and each still acts once a turn.
-- Quitting a summer in progress asks first, unless the terminal is too small to play in. Nothing is saved.
+- Quitting a summer in progress asks first, unless the terminal is too small to play in. Ctrl-C never asks. Nothing is saved.

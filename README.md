@@ -41,11 +41,11 @@ For a first load in summer 1, press Enter, then `ssssst2dddd`, and then Space.
 - They're about calls that return. That the game never panics is only tested.
 - They end at your senses and memory, and don't cover the screen or the keys.
 - They take the comb's geometry as given: what a step is, and where the floor and the brood lie.
-- Those about other bees say what a bee does when she acts. That she gets her turn and finds her way is only tested.
+- Those about other bees say what a bee does when she acts. That she acts once in each turn, and finds her way, is only tested.
 
 ## What's only tested
 - The screen. At each move of one whole summer, it's the same when the fields and everything beyond your touch are swapped for another summer's. It draws cells as you last touched them, and only the bees beside you.
 - The keys, the geometry, the fields, when scouts set out and meals are eaten, and what your memory makes of what you sense.
-- That walks lengthen as the comb fills, and that your choices matter. Bots that choose by taste win at least 16 of 20 summers, and bots that unload just anyone win at most 5. It isn't shown that heeding lateness helps: a bot that ignores it does about as well.
+- That walks lengthen as the comb fills, and that your choices matter. Bots that choose by taste win at least 16 of 20 summers, and bots that unload just anyone win at most 5. Heeding lateness helps little: a bot that ignores it does nearly as well.
 
 It's checked at run time that a load is handed only to a neighbor who has none, that no bee flies out with a load, and that none lands on another.

@@ -110,7 +110,7 @@ fn Hive.land_foragers(edit self) {
   @flights.retain(flight => flight.lands_at > now)
 }
 
-// She holds still beside the player, so that a load that's been tasted can also be taken.
+// She holds still beside the player, so that a load that's been tasted can usually be taken.
 fn Hive.look_for_receiver(edit self, place: Place) -> Place? {
   if hex.neighbors(place).any(next => @comb.role_at(next) == :player) { return none }
   @wander(place, door, floor_radius)
