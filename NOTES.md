@@ -1,13 +1,8 @@
 # Notes
 
 ## Open questions
-- Should noticing who returns late matter more? The spec has the player judge the fields by it, and it does warn of a fading one, but taste alone is enough to win. Over 2,000 summers, a bot that chooses by taste wins 94%, and 96% if it also heeds lateness. Widening that gap would mean changing the play.
-- Should a forager who's being tasted be kept for the player? She isn't here. After about one taste in 50, another bee has unloaded her or pushed her out of reach. The taste is remembered, but the load is gone, and the other foragers' numbers may have changed.
 - Should taking a load count as tasting it? It doesn't here: the screen shows the sweetness of what the player carries, but what she recalls of that field doesn't change.
-- Does time run while the player thinks? It doesn't here: each action is a turn.
-- May the player remember what she has sensed? She does here. Cells stay on the screen, dimly, as she last felt them, and may be out of date. Bees don't.
 - Does she know how much is stored? Only by counting: the total on the screen is of the cells that she remembers. It misses meals that she hasn't felt, so on rare occasions it shows 2400 and the colony still dies. The whole comb is shown once the game is over, and the fields never are.
-- Who unloads a forager that the player never does? Here a few other receivers do, but only once it's too late for her to dance. So every dance is the player's doing.
 
 ## Rules that must always hold
 1. Every drop brought home is in a bee, in a cell or recorded as eaten.
@@ -19,15 +14,18 @@
 7. Whom I keep waiting matters: choosing well usually wins, and unloading just anyone usually loses.
 
 ## Other rules
+- Time passes only when the player acts.
+- She remembers cells, and not bees. Cells stay on the screen, dimly, as she last felt them, and may be out of date.
 - A load is up to 6 drops, of sweetness 1 to 9. Its honey is their product. A bee or a cell holds one load.
 - A forager dances if she waited at most 7 turns plus her sweetness. She gives up if she waited more than 10 plus twice her sweetness.
 - A dance recruits up to three foragers, and only from those who are resting.
 - Every 15 turns a resting forager scouts, taking the five fields in turn. If nobody is resting, that field is still next.
 - Three rich fields bloom one after another, beside a thin near one and a middling far one. The seed decides which flower is which.
-- A fading field makes its foragers late two days before their loads grow thin.
+- Lateness is an early warning: a fading field makes its foragers late two days before their loads grow thin. Taste alone is enough to win.
 - A neighbor's flower, drops, trip and wait are sensed at once. Her sweetness takes a taste, which costs a turn and no nectar.
+- A forager who's being tasted isn't kept for the player. Another bee may unload her or push her away in that turn, and the taste is still remembered.
 - A trip is marked late if it took at least 6 turns more than the quickest that the player has met from that field.
-- Three other receivers unload foragers who have waited 24 turns, the longest first.
+- Three other receivers unload foragers who have waited 24 turns, the longest first. That's too late for a dance, so every dance is the player's doing.
 - The colony eats a drop every 8 turns, from the cell closest to the brood. An empty comb does it no harm before autumn.
 - Walking into a bee trades places with her, and takes two turns. Nobody pushes the player. Other bees push past each other, and each still acts once a turn.
 - Quitting a summer in progress asks first, unless the terminal is too small to play in. Ctrl-C never asks. Nothing is saved.
