@@ -121,6 +121,12 @@ test "autumn brings a verdict, and a ledger that adds up" {
   expect numbers.size == 4 and numbers[0] == numbers[1..].sum()
 }
 
+test "summer 1 always ends the same way for a player who only waits" {
+  shown = screen_after("s".repeat(720))
+  expect shown.contains("The comb holds 1147 honey")
+  expect shown.contains("322 drops came home: 223 in cells, 13 in bees, 86 eaten.")
+}
+
 test "the report outlasts stray keys, until n starts the next summer" {
   var state = at_autumn(:idle)
   expect frame_after(edit state, "sd 1t\r").text().contains("Autumn comes")
