@@ -73,6 +73,31 @@ test "a number unloads that forager, and Space stores her load" {
   expect stored.contains("You store 45 honey.") and stored.contains("Honey counted 45/2400")
 }
 
+// The rows of the table of foragers, with one space between words.
+fn forager_rows(screen: Str) -> List<Text> {
+  screen.lines()
+    .filter(line => line.get(0) is some('0'..='9'))
+    .map(
+      line => line.char_list()
+        .first_items(49)
+        .map(char => "{char}")
+        .join("")
+        .words()
+        .list()
+        .join(" ")
+    )
+}
+
+test "a forager keeps her number when another lands beside the player" {
+  expect forager_rows(screen_after("s")) == ["3 Bramble 29 0 5 × ?"]
+  expect screen_after("s").contains(">3<│>@<")
+  expect forager_rows(screen_after("st")) == ["1 Clover 28 0 5 × ?", "3 Bramble 29 1 5 × 9 dance"]
+
+  unloaded = screen_after("st3")
+  expect unloaded.contains("Carrying 5 × 9")
+  expect unloaded.contains("She dances, and calls resting foragers to the bramble!")
+}
+
 test "a forager who's kept waiting loses heart" {
   expect screen_after("s".repeat(12) + "1").contains("She heads back to the clover")
   expect screen_after("s".repeat(20) + "1").contains("She gives up on the clover")
