@@ -1,5 +1,6 @@
 import ./bots { Bot }
 import ./comb { Arrival }
+import ./hex { Direction }
 import ./nectar { Load }
 
 const summers = 20
@@ -49,6 +50,29 @@ test "a taste isn't lost when another receiver unloads that forager in the same 
   var summer = Game { hive: hive.staged(1, 27, hex.at(1, 3), bees), memory: Memory.new() }
   expect summer.play(:taste) == :tasted and summer.senses().offers().is_empty()
   expect summer.memory.flowers.get(:bramble)?.taste?.sweetness == 9
+}
+
+pub type Wait = Int where 0 <= it <= 50
+pub type Neighbor = nobody | resting | receiver | waiting(Load, Wait)
+
+// A game at turn 50, with these bees on those of the player's sides that the comb has.
+pub fn surrounded(here: Place, neighbors: [Neighbor; 6]) -> Game {
+  bees = Direction.all.filter_map(side => {
+    bee = match neighbors[Int(side)] {
+      :nobody => return none
+      :resting => Bee { role: :resting }
+      :receiver => Bee { role: :receiver }
+      :waiting(load, waited) => Bee {
+        role: :waiting(Arrival { landed_at: 50 - waited, trip_turns: 25 }),
+        load,
+      }
+    }
+
+    (try hex.step(here, side), bee)
+  })
+
+  colony = hive.staged(1, 50, here, bees)
+  Game { hive: colony, memory: noted(Memory.new(), sense(colony.comb, here, colony.now)) }
 }
 
 // The player keeps her memory and her surroundings. The rest of the hive, and the fields, are

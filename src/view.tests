@@ -1,6 +1,7 @@
 import extra/tui { Frame }
 import ./bots { Bot }
-import ./comb { Comb }
+import ./comb { Bee, Comb }
+import ./game { Neighbor }
 
 fn frame_after(edit state: App, keys: Str, size: (Int, Int) = (80, 24)) -> Frame {
   var session = ui.Session.new(size)
@@ -96,6 +97,39 @@ test "a forager keeps her number when another lands beside the player" {
   unloaded = screen_after("st3")
   expect unloaded.contains("Carrying 5 × 9")
   expect unloaded.contains("She dances, and calls resting foragers to the bramble!")
+}
+
+const numbered_sides: [(Int, Direction); 6] = [
+  (1, :up_left),
+  (2, :up_right),
+  (3, :left),
+  (4, :right),
+  (5, :down_left),
+  (6, :down_right),
+]
+
+test "in any crowd, the comb, the table and the keys number each forager by her side" (
+  here: hex.Place,
+  neighbors: [Neighbor; 6],
+) {
+  var start = App { seed: 1, game: game.surrounded(here, neighbors), page: :hive }
+  var rows = List<Text>()
+  wax = game.true_comb(start.game)
+  screen = frame_after(edit start, "").text()
+  for (number, side) in numbered_sides {
+    var pressed = copy start, expected = copy start
+    if hex.step(here, side) is some(place)
+        and wax.spots[place].bee is some(Bee { role: :waiting(arrival), load: some(load) }) {
+      expect drawn_cells(screen)[place] == ">{number}<"
+      rows.push("{number} {load.flower.title} 25 {50 - arrival.landed_at} {load.drops} × ?")
+      expected.play(:unload(place))
+    }
+
+    _ = frame_after(edit pressed, "{number}")
+    expect (pressed.news, pressed.game.senses()) == (expected.news, expected.game.senses())
+  }
+
+  expect forager_rows(screen) == rows
 }
 
 test "a forager who's kept waiting loses heart" {
