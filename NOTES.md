@@ -12,6 +12,7 @@
 5. Nectar goes only into an empty cell, so my walks lengthen as the comb fills.
 6. The colony lives if, and only if, its cells hold enough when autumn comes.
 7. Whom I keep waiting matters: choosing well usually wins, and unloading just anyone usually loses.
+8. While neither of us moves, a waiting forager keeps her number, and that key unloads nobody else.
 
 ## Other rules
 - Time passes only when the player acts.
@@ -22,6 +23,7 @@
 - Every 15 turns a resting forager scouts, taking the five fields in turn. If nobody is resting, that field is still next.
 - Three rich fields bloom one after another, beside a thin near one and a middling far one. The seed decides which flower is which.
 - Lateness is an early warning: a fading field makes its foragers late two days before their loads grow thin. Taste alone is enough to win.
+- The table lists only the sides that have a waiting forager, by number. Any other side's number does nothing, and costs no turn.
 - A neighbor's flower, drops, trip and wait are sensed at once. Her sweetness takes a taste, which costs a turn and no nectar.
 - A forager who's being tasted isn't kept for the player. Another bee may unload her or push her away in that turn, and the taste is still remembered.
 - A trip is marked late if it took at least 6 turns more than the quickest that the player has met from that field.

@@ -11,11 +11,11 @@ A game for a terminal of at least 80 by 24. In a dark hive, you unload returning
 | `w` `e` `a` `d` `z` `x`, or the arrows | Walk. The letters lie around `s` as a cell's neighbors do. |
 | `s` | Wait a turn. |
 | `t` | Taste the loads of the foragers beside you. |
-| `1` to `6` | Unload the forager who has that number. |
+| `1` to `6` | Unload the forager on that side of you: 1 up-left, 2 up-right, 3 left, 4 right, 5 down-left, 6 down-right. |
 | Space | Store your load in the empty cell that you stand on. |
 | `?`, `q` | Show the help, or quit. |
 
-For a first load in summer 1, press Enter, then `ssssst2dddd`, and then Space.
+For a first load in summer 1, press Enter, then `ssssst3dddd`, and then Space.
 
 ## What's proved
 **Nectar**
@@ -45,7 +45,8 @@ For a first load in summer 1, press Enter, then `ssssst2dddd`, and then Space.
 
 ## What's only tested
 - The screen. At each move of one whole summer, it's the same when the fields and everything beyond your touch are swapped for another summer's. It draws cells as you last touched them, and only the bees beside you.
-- The keys, the geometry, the fields, when scouts set out and meals are eaten, and what your memory makes of what you sense.
+- That the comb, the table and the keys all number a forager by her side, whoever else is around you.
+- The other keys, the geometry, the fields, when scouts set out and meals are eaten, and what your memory makes of what you sense.
 - That walks lengthen as the comb fills, and that your choices matter. Bots that choose by taste win at least 16 of 20 summers, and bots that unload just anyone win at most 5. Heeding lateness helps little: a bot that ignores it does nearly as well.
 
 It's checked at run time that a load is handed only to a neighbor who has none, that no bee flies out with a load, and that none lands on another.

@@ -90,10 +90,9 @@ fn bee_glyph(bee: Presence, place: Place, felt: Senses) -> Run {
       style: palette.scent(flower),
     }
     :leaving(flower) => Run { text: "«o<", style: palette.scent(flower) }
-    :waiting(offer) => {
-      index = felt.offers().find_where(((at, _)) => at == place)
-        else panic("a waiting forager makes an offer")
-      Run { text: ">{index + 1}<", style: Style { ..palette.scent(offer.flower), reverse: true } }
+    :waiting(offer) => Run {
+      text: ">{felt.number_at(place)}<",
+      style: Style { ..palette.scent(offer.flower), reverse: true },
     }
   }
 }

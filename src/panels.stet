@@ -112,10 +112,10 @@ fn offer_table(felt: Senses, known: Memory) {
     ui.label("Beside you  trip    waited  load   she would", style: palette.quiet)
   }
 
-  for index, (_, offer) in offers {
+  for (place, offer) in offers {
     line(
       [
-        run("{index + 1} {offer.flower.title}", palette.scent(offer.flower), 12),
+        run("{felt.number_at(place)} {offer.flower.title}", palette.scent(offer.flower), 12),
         trip(offer.flower, offer.trip_turns, known),
         run("{offer.waited}", palette.plain, 8),
       ] + prospect(offer)

@@ -1,6 +1,6 @@
 // All that the player can tell about the hive at one moment.
 import ./comb { Bee, Comb, Spot }
-import ./hex { Place }
+import ./hex { Direction, Place }
 import ./nectar { Drops, Flower, Load, Sweetness }
 import ./season { Turn }
 
@@ -103,4 +103,12 @@ pub fn Senses.offers(self) -> List<(Place, Offer)> {
   } else {
     none
   })
+}
+
+// A forager's number is the side of the player that she stands on, from 1 to 6 in reading order, so
+// that it doesn't change as others come and go.
+pub fn Senses.number_at(self, place: Place) -> Int {
+  side = Direction.all.find_where(direction => hex.step(@underfoot.place, direction) == place)
+    else panic("only a neighbor has a number")
+  side + 1
 }

@@ -120,8 +120,8 @@ fn pressed_action(felt: Senses) -> Action? {
   if ui.is_pressed(:left) { return :walk(:left) }
   if ui.is_pressed(:right) { return :walk(:right) }
 
-  for index, (place, _) in felt.offers() {
-    if ui.is_pressed(:char(unloading_keys[index])) { return :unload(place) }
+  for (place, _) in felt.offers() {
+    if ui.is_pressed(:char(unloading_keys[felt.number_at(place) - 1])) { return :unload(place) }
   }
 
   if ui.is_pressed(:char('s')) { return :wait }

@@ -59,18 +59,18 @@ test "the arrows walk too, and up and down keep to a column" {
 }
 
 test "a forager's row shows her sweetness and her mood only after a taste" {
-  expect screen_after("sssss").contains("2 Bramble   29      4       5 × ?        ")
-  expect screen_after("ssssst").contains("2 Bramble   29      5       5 × 9  dance")
+  expect screen_after("sssss").contains("3 Bramble   29      4       5 × ?        ")
+  expect screen_after("ssssst").contains("3 Bramble   29      5       5 × 9  dance")
   expect screen_after("ssssst").contains("Bramble    29      9")
 }
 
 test "a number unloads that forager, and Space stores her load" {
-  unloaded = screen_after("ssssst2")
+  unloaded = screen_after("ssssst3")
   expect unloaded.contains("calls resting foragers to the bramble!")
     and unloaded.contains("Carrying 5 × 9")
-  expect screen_after("ssssst2 ").contains("The dance floor is kept clear.")
+  expect screen_after("ssssst3 ").contains("The dance floor is kept clear.")
 
-  stored = screen_after("ssssst2dddd ")
+  stored = screen_after("ssssst3dddd ")
   expect stored.contains("You store 45 honey.") and stored.contains("Honey counted 45/2400")
 }
 
@@ -138,7 +138,19 @@ test "a forager who's kept waiting loses heart" {
 }
 
 test "a number that no forager has does nothing" {
-  expect screen_after("sssss6") == screen_after("sssss")
+  expect forager_rows(screen_after("sssss"))
+    == ["1 Clover 28 3 5 × ?", "3 Bramble 29 4 5 × ?", "4 Thistle 25 0 6 × ?"]
+  expect screen_after("sssss" + each("2", "5", "6", "256")) == screen_after("sssss")
+}
+
+test "nobody takes the number of a forager who goes during a taste" {
+  waits = "s".repeat(27)
+  expect forager_rows(screen_after(waits)) == ["1 Clover 28 25 5 × ?", "4 Thistle 25 22 6 × ?"]
+
+  tasted = screen_after(waits + "t")
+  expect forager_rows(tasted) == ["4 Thistle 25 23 6 × 1 give up"]
+  expect tasted.contains("Clover     28      1")
+  expect screen_after(waits + "t1") == tasted
 }
 
 test "the game opens on the help, which fits the screen" {

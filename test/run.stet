@@ -30,7 +30,7 @@ fn main() {
   wait_for(terminal, edit screen, "Enter play")
   terminal.add("\r".bytes)
   wait_for(terminal, edit screen, "Day 1/24")
-  terminal.add("ssssst2dddd ".bytes)
+  terminal.add("ssssst3dddd ".bytes)
   wait_for(terminal, edit screen, "You store 45 honey.")
   terminal.add("s".repeat(720).bytes)
   wait_for(terminal, edit screen, "Autumn comes.")
