@@ -1,7 +1,9 @@
 import ./bots { Bot }
 import ./comb { Arrival }
 import ./hex { Direction }
+import ./memory { Taste }
 import ./nectar { Load }
+import ./season { Turn }
 
 const summers = 20
 
@@ -37,8 +39,14 @@ test "the walk to an empty cell at least doubles over a good summer" {
   expect walks.last_items(5).sum() >= 2 * walks.first_items(5).sum()
 }
 
-fn forager_with(load: Load) -> Bee {
-  Bee { role: :waiting(Arrival { landed_at: 0, trip_turns: 25 }), load }
+fn forager_with(load: Load, landed_at: Turn = 0) -> Bee {
+  Bee { role: :waiting(Arrival { landed_at, trip_turns: 25 }), load }
+}
+
+// The player has just found herself at `here`, with these bees about her.
+fn staged(now: Turn, here: Place, bees: [(Place, Bee)]) -> Game {
+  colony = hive.staged(1, now, here, bees)
+  Game { hive: colony, memory: noted(Memory.new(), sense(colony.comb, here, now)) }
 }
 
 test "a taste isn't lost when another receiver unloads that forager in the same turn" {
@@ -52,6 +60,23 @@ test "a taste isn't lost when another receiver unloads that forager in the same 
   expect summer.memory.flowers.get(:bramble)?.taste?.sweetness == 9
 }
 
+test "a load that's taken is dated from its landing, and doesn't replace a fresher taste" {
+  (landed_at, recalled) = each(
+    (Turn(31), Taste { sweetness: 4, landed_at: 48 }),
+    (Turn(50), Taste { sweetness: 8, landed_at: 50 }),
+  )
+  thin = Load { flower: :clover, sweetness: 4, drops: 5 }
+  sweet = Load { ..thin, sweetness: 8 }
+  (here, giver) = (hex.at(1, 3), hex.at(2, 3))
+  var summer = staged(49, here, [(giver, forager_with(thin, landed_at: 48))])
+  expect summer.play(:taste) == :tasted
+
+  summer.hive = hive.staged(1, 51, here, [(giver, forager_with(sweet, landed_at))])
+  _ = summer.play(:unload(giver))
+  expect summer.senses().carried == sweet
+  expect summer.memory.flowers[:clover].taste == recalled
+}
+
 pub type Wait = Int where 0 <= it <= 50
 pub type Neighbor = nobody | resting | receiver | waiting(Load, Wait)
 
@@ -62,17 +87,13 @@ pub fn surrounded(here: Place, neighbors: [Neighbor; 6]) -> Game {
       :nobody => return none
       :resting => Bee { role: :resting }
       :receiver => Bee { role: :receiver }
-      :waiting(load, waited) => Bee {
-        role: :waiting(Arrival { landed_at: 50 - waited, trip_turns: 25 }),
-        load,
-      }
+      :waiting(load, waited) => forager_with(load, landed_at: 50 - waited)
     }
 
     (try hex.step(here, side), bee)
   })
 
-  colony = hive.staged(1, 50, here, bees)
-  Game { hive: colony, memory: noted(Memory.new(), sense(colony.comb, here, colony.now)) }
+  staged(50, here, bees)
 }
 
 // The player keeps her memory and her surroundings. The rest of the hive, and the fields, are

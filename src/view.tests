@@ -74,19 +74,19 @@ test "a number unloads that forager, and Space stores her load" {
   expect stored.contains("You store 45 honey.") and stored.contains("Honey counted 45/2400")
 }
 
-// The rows of the table of foragers, with one space between words.
+// The table of foragers is this wide, and what the player recalls lies to its right.
+const foragers_width = 49
+
+// What some columns of a line show, with one space between words.
+fn words_in(line: Str, start: Int, end: Int) -> Text {
+  chars = line.pad_end(screen_columns).char_list()
+  chars[start..end].map(char => "{char}").join("").words().list().join(" ")
+}
+
 fn forager_rows(screen: Str) -> List<Text> {
   screen.lines()
     .filter(line => line.get(0) is some('0'..='9'))
-    .map(
-      line => line.char_list()
-        .first_items(49)
-        .map(char => "{char}")
-        .join("")
-        .words()
-        .list()
-        .join(" ")
-    )
+    .map(line => words_in(line, 0, foragers_width))
 }
 
 test "a forager keeps her number when another lands beside the player" {
@@ -130,6 +130,21 @@ test "in any crowd, the comb, the table and the keys number each forager by her 
   }
 
   expect forager_rows(screen) == rows
+}
+
+fn recalled(screen: Str, title: Str) -> Text? {
+  screen.lines()
+    .map(line => words_in(line, foragers_width, screen_columns))
+    .first_where(row => row.starts_with(title))
+}
+
+test "taking a load tastes it and no other, and a refusal teaches nothing" {
+  (keys, news) = each(("sssss3", "She dances"), ("sssss31", "You're full."))
+  shown = screen_after(keys)
+  expect shown.contains(news) and shown.contains("Carrying 5 × 9")
+  expect forager_rows(shown) == ["1 Clover 28 4 5 × ?", "4 Thistle 25 1 6 × ?"]
+  expect recalled(shown, "Bramble") == "Bramble 29 9"
+  expect recalled(shown, "Clover") == "Clover 28" and recalled(shown, "Thistle") == "Thistle 25"
 }
 
 test "a forager who's kept waiting loses heart" {
