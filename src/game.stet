@@ -85,6 +85,12 @@ pub fn Game.play(edit self, action: Action) -> Deed {
     }
   }
 
+  // Nor is the sweetness of a load that she takes.
+  claim if succeeds and action is :unload(giver) {
+    (old @hive).comb.spots[giver].bee is some(Bee { role: :waiting(arrival), load: some(load) })
+      and @memory.has_taste_since(load.flower, arrival.landed_at)
+  }
+
   // A taste is felt at once, since the forager may be gone by the end of the turn.
   tasted = if action is :taste { @senses_with_taste() } else { none }
   deed = @hive.play(action)
