@@ -1,7 +1,6 @@
 # Notes
 
 ## Open questions
-- Should taking a load count as tasting it? It doesn't here: the screen shows the sweetness of what the player carries, but what she recalls of that field doesn't change.
 - Does she know how much is stored? Only by counting: the total on the screen is of the cells that she remembers. It misses meals that she hasn't felt, so on rare occasions it shows 2400 and the colony still dies. The whole comb is shown once the game is over, and the fields never are.
 
 ## Rules that must always hold
@@ -13,6 +12,7 @@
 6. The colony lives if, and only if, its cells hold enough when autumn comes.
 7. Whom I keep waiting matters: choosing well usually wins, and unloading just anyone usually loses.
 8. While neither of us moves, a waiting forager keeps her number, and that key unloads nobody else.
+9. After I take a load, I recall a taste from her field that's at least as fresh as that load, and taking it tells me no other load's sweetness.
 
 ## Other rules
 - Time passes only when the player acts.
@@ -25,6 +25,8 @@
 - Lateness is an early warning: a fading field makes its foragers late two days before their loads grow thin. Taste alone is enough to win.
 - The table lists only the sides that have a waiting forager, by number. Any other side's number does nothing, and costs no turn.
 - A neighbor's flower, drops, trip and wait are sensed at once. Her sweetness takes a taste, which costs a turn and no nectar.
+- Taking a load counts as tasting it. A refused unloading teaches nothing.
+- A taste is dated from the forager's landing, and doesn't replace that of a load from her field that landed later. If two landed in the same turn, either may be recalled.
 - A forager who's being tasted isn't kept for the player. Another bee may unload her or push her away in that turn, and the taste is still remembered.
 - A trip is marked late if it took at least 6 turns more than the quickest that the player has met from that field.
 - Three other receivers unload foragers who have waited 24 turns, the longest first. That's too late for a dance, so every dance is the player's doing.

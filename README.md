@@ -11,7 +11,7 @@ A game for a terminal of at least 80 by 24. In a dark hive, you unload returning
 | `w` `e` `a` `d` `z` `x`, or the arrows | Walk. The letters lie around `s` as a cell's neighbors do. |
 | `s` | Wait a turn. |
 | `t` | Taste the loads of the foragers beside you. |
-| `1` to `6` | Unload the forager on that side of you: 1 up-left, 2 up-right, 3 left, 4 right, 5 down-left, 6 down-right. |
+| `1` to `6` | Unload the forager on that side of you: 1 up-left, 2 up-right, 3 left, 4 right, 5 down-left, 6 down-right. That tastes her load too. |
 | Space | Store your load in the empty cell that you stand on. |
 | `?`, `q` | Show the help, or quit. |
 
@@ -32,7 +32,7 @@ For a first load in summer 1, press Enter, then `ssssst3dddd`, and then Space.
 **You**
 - What you sense is the same whatever lies more than a step away. So is what you're told of an action, or why it's refused.
 - Your memory starts from what you first sense, and a turn adds only what you taste, and what you sense at its end. It learns nothing of a cell more than a step away, or of a field unless one of its foragers waits beside you.
-- A taste always reaches your memory, even if the forager is gone by the end of the turn, unless you recall a fresher one from her field.
+- A taste always reaches your memory, even if the forager is gone by the end of the turn, unless you recall one from her field that's at least as fresh. Taking a load counts as tasting it.
 - You sense a waiting forager's true flower, drops, trip and wait, and her sweetness only once she's been tasted.
 - Nobody pushes you, takes your load or hands you one unasked. You carry a load from when you take it until you store it.
 - An action that's possible is accepted, and takes one turn, or two for a squeeze unless autumn comes first. A refused one changes nothing in the hive or in your memory.

@@ -6,7 +6,7 @@ import ./hive { Action, Deed, Hive }
 import ./memory { Memory }
 import ./nectar { Flower }
 import ./season { autumn }
-import ./senses { Senses, sense }
+import ./senses { Senses, Tasting, sense }
 
 // This lies between what the choosy bot and the others store, in game.tests.
 pub const honey_needed = 2400
@@ -16,7 +16,9 @@ pub type Game { hive: Hive, pub readonly memory: Memory }
   claim every method {
     identical(@memory, old @memory)
       or identical(@memory, noted(old @memory, @senses()))
-      or identical(@memory, noted(noted(old @memory, (old self).senses_with_taste()), @senses()))
+      or any tasting: Tasting {
+        identical(@memory, noted(noted(old @memory, (old self).senses_while(tasting)), @senses()))
+      }
   }
   // So she learns nothing about a cell that's more than a step away.
   claim every method {
@@ -29,7 +31,7 @@ pub type Game { hive: Hive, pub readonly memory: Memory }
     every flower: Flower {
       @memory.flowers.get(flower) == (old @memory).flowers.get(flower)
         or @senses().has_offer_from(flower)
-        or (old self).senses_with_taste().has_offer_from(flower)
+        or any tasting: Tasting { (old self).senses_while(tasting).has_offer_from(flower) }
     }
   }
 
@@ -57,8 +59,14 @@ pub fn Game.senses(self) -> Senses {
   sense(@hive.comb, @hive.player(), @hive.now)
 }
 
-fn Game.senses_with_taste(self) -> Senses {
-  sense(@hive.comb, @hive.player(), @hive.now, is_tasting: true)
+fn Game.senses_while(self, tasting: Tasting) -> Senses {
+  sense(@hive.comb, @hive.player(), @hive.now, tasting)
+}
+
+table tasting_in(action: Action) -> Tasting {
+  :taste                      => :everyone
+  :unload(giver)              => :only(giver)
+  :walk(_) or :wait or :store => :nobody
 }
 
 pub fn Game.play(edit self, action: Action) -> Deed {
@@ -69,8 +77,9 @@ pub fn Game.play(edit self, action: Action) -> Deed {
 
   claim if fails {
     identical(self, old self)
-  } else if action is :taste {
-    identical(@memory, noted(noted(old @memory, (old self).senses_with_taste()), @senses()))
+  } else if action is :taste | :unload(_) {
+    at_once = (old self).senses_while(tasting_in(action))
+    identical(@memory, noted(noted(old @memory, at_once), @senses()))
   } else {
     identical(@memory, noted(old @memory, @senses()))
   }
@@ -91,8 +100,13 @@ pub fn Game.play(edit self, action: Action) -> Deed {
       and @memory.has_taste_since(load.flower, arrival.landed_at)
   }
 
+  if action is :unload(giver) {
+    proof hex.one_step_away_is_a_neighbor(@hive.player(), giver)
+  }
+
   // A taste is felt at once, since the forager may be gone by the end of the turn.
-  tasted = if action is :taste { @senses_with_taste() } else { none }
+  tasting = tasting_in(action)
+  tasted = if tasting is :nobody { none } else { @senses_while(tasting) }
   deed = @hive.play(action)
   if tasted is some(felt) { @memory.note(felt) }
   @memory.note(@senses())

@@ -55,6 +55,10 @@ pub fn neighbors(place: Place) -> List<Place> {
   Direction.all.filter_map(direction => step(place, direction))
 }
 
+pub proof fn one_step_away_is_a_neighbor(place: Place, other: Place) {
+  claim if distance(other, place) == 1 { neighbors(place).has(other) }
+}
+
 // The closest place to `from` that's wanted, which may be `from` itself.
 pub fn nearest(from: Place, is_wanted: fn(Place) -> Bool) -> Place? {
   claim if result is some(found) { is_wanted(found) }

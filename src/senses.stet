@@ -20,7 +20,10 @@ pub data Touch { place: Place, stored: Load?, bee: Presence? }
 
 pub data Senses { now: Turn, carried: Load?, underfoot: Touch, beside: List<Touch> }
 
-pub fn sense(wax: Comb, here: Place, now: Turn, is_tasting: Bool = false) -> Senses {
+// Whose loads the player is tasting, of the foragers beside her.
+pub type Tasting = nobody | everyone | only(Place)
+
+pub fn sense(wax: Comb, here: Place, now: Turn, tasting: Tasting = :nobody) -> Senses {
   claim result.beside.map(touch => touch.place) == hex.neighbors(here)
   claim every touch in result.beside {
     touch.stored == wax.spots[touch.place].stored
@@ -34,7 +37,7 @@ pub fn sense(wax: Comb, here: Place, now: Turn, is_tasting: Bool = false) -> Sen
         and (offer.flower, offer.drops, offer.trip_turns)
           == (load.flower, load.drops, arrival.trip_turns)
         and arrival.landed_at + offer.waited == now
-        and if is_tasting or arrival.is_tasted {
+        and if tasting is :everyone or tasting == :only(touch.place) or arrival.is_tasted {
           offer.sweetness == load.sweetness
         } else {
           offer.sweetness is none
@@ -45,8 +48,8 @@ pub fn sense(wax: Comb, here: Place, now: Turn, is_tasting: Bool = false) -> Sen
   Senses {
     now,
     carried: wax.carried_at(here),
-    underfoot: feel(here, wax.spots[here], now, is_tasting),
-    beside: hex.neighbors(here).map(place => feel(place, wax.spots[place], now, is_tasting)),
+    underfoot: feel(here, wax.spots[here], now, tasting),
+    beside: hex.neighbors(here).map(place => feel(place, wax.spots[place], now, tasting)),
   }
 }
 
@@ -56,18 +59,19 @@ pub proof fn only_what_is_near_is_sensed(
   other: Comb,
   here: Place,
   now: Turn,
-  is_tasting: Bool,
+  tasting: Tasting,
 ) {
   require every place: Place {
     if hex.distance(here, place) <= 1 { one.spots[place] == other.spots[place] }
   }
 
-  claim if sense(one, here, now, is_tasting) returns first {
-    if sense(other, here, now, is_tasting) returns second { first == second }
+  claim if sense(one, here, now, tasting) returns first {
+    if sense(other, here, now, tasting) returns second { first == second }
   }
 }
 
-fn feel(place: Place, spot: Spot, now: Turn, is_tasting: Bool) -> Touch {
+fn feel(place: Place, spot: Spot, now: Turn, tasting: Tasting) -> Touch {
+  is_tasting = tasting is :everyone or tasting == :only(place)
   Touch { place, stored: spot.stored, bee: spot.bee.map(bee => presence_of(bee, now, is_tasting)) }
 }
 
