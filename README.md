@@ -32,7 +32,7 @@ For a first load in summer 1, press Enter, then `ssssst3dddd`, and then Space.
 **You**
 - What you sense is the same whatever lies more than a step away. So is what you're told of an action, or why it's refused.
 - Your memory starts from what you first sense, and a turn adds only what you taste, and what you sense at its end. It learns nothing of a cell more than a step away, or of a field unless one of its foragers waits beside you.
-- A taste always reaches your memory, even if the forager is gone by the end of the turn, unless you recall one from her field that's at least as fresh. Taking a load counts as tasting it.
+- A taste always reaches your memory, even if the forager is gone by the end of the turn, unless you recall one from her field that's at least as fresh. Taking a load counts as tasting it, dated from her landing, and tells you the sweetness of no other load that you haven't tasted.
 - You sense a waiting forager's true flower, drops, trip and wait, and her sweetness only once she's been tasted.
 - Nobody pushes you, takes your load or hands you one unasked. You carry a load from when you take it until you store it.
 - An action that's possible is accepted, and takes one turn, or two for a squeeze unless autumn comes first. A refused one changes nothing in the hive or in your memory.

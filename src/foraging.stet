@@ -130,6 +130,11 @@ fn Hive.unload(edit self, giver: Place, taker: Place) -> Decision {
       :give_up => @comb.role_at(giver) == :resting
     }
 
+  // No other bee or cell is touched.
+  claim every place: Place {
+    place == giver or place == taker or @comb.spots[place] == (old @comb).spots[place]
+  }
+
   some(:waiting(arrival)) = @comb.role_at(giver) else panic("only a waiting forager is unloaded")
   load = @comb.carried_at(giver) else panic("a waiting forager has a load")
   decision = forager.decide(@now - arrival.landed_at, load.sweetness)

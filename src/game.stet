@@ -3,7 +3,7 @@
 import ./comb { Bee, Comb, Spot }
 import ./hex { Place }
 import ./hive { Action, Deed, Hive }
-import ./memory { Memory }
+import ./memory { Memory, Taste }
 import ./nectar { Flower }
 import ./season { autumn }
 import ./senses { Senses, Tasting, sense }
@@ -69,6 +69,21 @@ table tasting_in(action: Action) -> Tasting {
   :walk(_) or :wait or :store => :nobody
 }
 
+// What she recalls of these flowers is this waiting forager's load, dated from her landing.
+spec fn recalls_load_of(known: Memory, flower: Flower, bee: Bee?) -> Bool {
+  bee is some(Bee { role: :waiting(arrival), load: some(load) })
+    and load.flower == flower
+    and known.taste(flower) == Taste { sweetness: load.sweetness, landed_at: arrival.landed_at }
+}
+
+spec fn recalls_tasted_load(known: Memory, flower: Flower, colony: Hive) -> Bool {
+  any place: Place {
+    colony.comb.role_at(place) is some(:waiting(arrival))
+      and arrival.is_tasted
+      and recalls_load_of(known, flower, colony.comb.spots[place].bee)
+  }
+}
+
 pub fn Game.play(edit self, action: Action) -> Deed {
   // The hive plays that action, once, and she's told what came of it.
   claim Hive.play.calls.size == 1
@@ -98,6 +113,16 @@ pub fn Game.play(edit self, action: Action) -> Deed {
   claim if succeeds and action is :unload(giver) {
     (old @hive).comb.spots[giver].bee is some(Bee { role: :waiting(arrival), load: some(load) })
       and @memory.has_taste_since(load.flower, arrival.landed_at)
+  }
+
+  // Taking a load tells her of no other, except one that she has tasted before.
+  claim if action is :unload(giver) {
+    every flower: Flower {
+      @memory.taste(flower) == (old @memory).taste(flower)
+        or recalls_load_of(@memory, flower, (old @hive).comb.spots[giver].bee)
+        or recalls_tasted_load(@memory, flower, old @hive)
+        or recalls_tasted_load(@memory, flower, @hive)
+    }
   }
 
   if action is :unload(giver) {

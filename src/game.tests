@@ -1,7 +1,6 @@
 import ./bots { Bot }
 import ./comb { Arrival }
 import ./hex { Direction }
-import ./memory { Taste }
 import ./nectar { Load }
 import ./season { Turn }
 

@@ -36,6 +36,17 @@ spec fn Memory.has_taste_of(self, touch: Touch, now: Turn) -> Bool {
   offer.sweetness is none or @has_taste_since(offer.flower, now - offer.waited)
 }
 
+pub spec fn Memory.taste(self, flower: Flower) -> Taste? { (try @flowers.get(flower)).taste }
+
+// The taste that she recalls of these flowers is the one that this touch gave.
+spec fn Memory.has_taste_from(self, flower: Flower, touch: Touch, now: Turn) -> Bool {
+  touch.bee is some(:waiting(offer))
+    and offer.flower == flower
+    and @taste(flower) is some(taste)
+    and offer.sweetness == taste.sweetness
+    and taste.landed_at == now - offer.waited
+}
+
 pub fn Memory.note(edit self, felt: Senses) {
   claim every place: Place {
     @cells[place] == (old @cells)[place]
@@ -53,6 +64,12 @@ pub fn Memory.note(edit self, felt: Senses) {
     if (old @flowers).get(flower) is some(known) and known.taste is some(taste) {
       @has_taste_since(flower, taste.landed_at)
     }
+  }
+
+  // She recalls no sweetness that she didn't taste.
+  claim every flower: Flower {
+    @taste(flower) == (old self).taste(flower)
+      or any touch in felt.beside { @has_taste_from(flower, touch, felt.now) }
   }
 
   @note_cell(felt.underfoot)

@@ -74,6 +74,9 @@ pub fn Hive.play(edit self, action: Action) -> Deed {
   spec had = (old @comb).carried_at((old self).player())
   claim if succeeds { carries_as_told(had, result, @comb) }
 
+  // Only a taste marks a load as tasted.
+  claim if action is not :taste { tasted_count(@comb) <= tasted_count(old @comb) }
+
   // No forager is lost outside, even in an action of two turns.
   claim every flight in old @flights { @is_out_or_has_landed(flight, old @now) }
 
@@ -99,6 +102,7 @@ pub fn Hive.play(edit self, action: Action) -> Deed {
   for _ in 0..min(turns, autumn - @now) {
     invariant goes_as_told(old @comb, action, @comb)
     invariant carries_as_told(had, deed, @comb)
+    invariant if action is not :taste { tasted_count(@comb) <= tasted_count(old @comb) }
     invariant every flight in old @flights { @is_out_or_has_landed(flight, old @now) }
 
     @pass_turn()

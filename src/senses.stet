@@ -42,6 +42,8 @@ pub fn sense(wax: Comb, here: Place, now: Turn, tasting: Tasting = :nobody) -> S
         } else {
           offer.sweetness is none
         }
+    } else {
+      touch.bee is not some(:waiting(_))
     }
   }
 
