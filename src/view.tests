@@ -175,6 +175,17 @@ test "the game opens on the help, which fits the screen" {
   expect not shown.contains("…")
 }
 
+// What the help shows at this size, with one space between words.
+fn help_words(size: (Int, Int) = (80, 24)) -> Text {
+  var state = App.new(1)
+  frame_after(edit state, "", size).text().words().list().join(" ")
+}
+
+test "the help warns that the count may be too high" {
+  expect help_words()
+    .contains(each("count is from memory", "the colony eats", "store a little extra"))
+}
+
 test "no time passes behind the help, or the question about quitting" {
   expect screen_after("sq").contains("Abandon this summer?")
   expect screen_after(each("s?ddd\r", "sqdddn")) == screen_after("s")
