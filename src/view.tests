@@ -186,6 +186,36 @@ test "the help warns that the count may be too high" {
     .contains(each("count is from memory", "the colony eats", "store a little extra"))
 }
 
+const help_topics: List<Text> = [
+  "T H E R E C E I V I N G B E E",
+  "Unload the foragers, and carry their nectar to empty cells.",
+  "A load makes its drops × its sweetness in honey. The colony needs 2400 in 24 days.",
+  "Your count is from memory of the cells, and the colony eats, so store a little extra.",
+  "You can't carry it all. But you choose who waits, and a forager who is",
+  "unloaded quickly dances, and recruits resting foragers to her flowers;",
+  "kept a while goes back alone;",
+  "left waiting gives up on them. Sweet loads make her more patient.",
+  "Other receivers unload those that you leave, but too late for a dance.",
+  "Fields bloom and fade where you can't see. Taste loads to find the rich ones.",
+  "When their foragers start coming home late, look for the next.",
+  "Time passes only when you act. Squeezing past a bee takes two turns.",
+  "w e >@< you, or (@) laden ... dance floor",
+  "a s d walk; s waits >1< waiting forager c brood",
+  "z x (or the arrows) ~8- dancing forager │ │ empty cell",
+  "t taste «o< leaving forager ░▒█ poor to rich honey",
+  "1-6 unload >z< resting forager · not felt yet",
+  "Space store >n< nurse; r, receiver » the door",
+  "Enter play q quit",
+]
+
+test "on any screen that's large enough, the help tells all that a player needs" (
+  spare_columns: u8,
+  spare_rows: u8,
+) {
+  shown = help_words(each((80, 24), (80 + Int(spare_columns), 24 + Int(spare_rows))))
+  expect help_topics.filter(topic => not shown.contains(topic)) == []
+}
+
 test "no time passes behind the help, or the question about quitting" {
   expect screen_after("sq").contains("Abandon this summer?")
   expect screen_after(each("s?ddd\r", "sqdddn")) == screen_after("s")
