@@ -1,7 +1,7 @@
 # Notes
 
 ## Open questions
-- Does she know how much is stored? Only by counting: the total on the screen is of the cells that she remembers. It misses meals that she hasn't felt, so on rare occasions it shows 2400 and the colony still dies. The whole comb is shown once the game is over, and the fields never are.
+None.
 
 ## Rules that must always hold
 1. Every drop brought home is in a bee, in a cell or recorded as eaten.
@@ -17,6 +17,8 @@
 ## Other rules
 - Time passes only when the player acts.
 - She remembers cells, and not bees. Cells stay on the screen, dimly, as she last felt them, and may be out of date.
+- The whole comb is shown once the game is over, and the fields never are.
+- The help fits 80 by 24. It says that the count is from memory and that the colony eats, and advises storing a little extra.
 - A load is up to 6 drops, of sweetness 1 to 9. Its honey is their product. A bee or a cell holds one load.
 - A forager dances if she waited at most 7 turns plus her sweetness. She gives up if she waited more than 10 plus twice her sweetness.
 - A dance recruits up to three foragers, and only from those who are resting.

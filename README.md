@@ -2,6 +2,8 @@
 
 A game for a terminal of at least 80 by 24. In a dark hive, you unload returning foragers and carry their nectar to empty cells. A forager unloaded quickly dances, and recruits others to her flowers. One left waiting gives up on them. You never see outside, but a taste tells you how rich a field is, and late foragers that it's fading. The comb must hold 2400 honey when autumn comes, after 720 turns.
 
+"Honey counted" adds up the cells as you remember them. The colony eats, and the count misses the meals that you haven't felt, so it can reach 2400 and the colony still die. Store a little extra.
+
     stet build
     tmp/main        # a summer chosen by chance
     tmp/main 1      # the summer whose seed is 1

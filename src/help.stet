@@ -18,7 +18,7 @@ pub fn show() {
   ui.label("T H E   R E C E I V I N G   B E E", style: palette.wax, align: :center)
   ui.column(height: :fill, gap: 1, padding: (2, 1), () => {
     ui.text(
-      "Unload the foragers, and carry their nectar to empty cells. A load makes its drops × its sweetness in honey. The colony needs {honey_needed} in {days} days."
+      "Unload the foragers, and carry their nectar to empty cells. A load makes its drops × its sweetness in honey. The colony needs {honey_needed} in {days} days. Your count is from memory of the cells, and the colony eats, so store a little extra."
     )
     ui.column(() => {
       ui.label("You can't carry it all. But you choose who waits, and a forager who is")
@@ -34,9 +34,13 @@ pub fn show() {
       ui.label("Other receivers unload those that you leave, but too late for a dance.")
     })
 
-    ui.text(
-      "Fields bloom and fade where you can't see. Taste loads to find the rich ones. When their foragers start coming home late, look for the next."
-    )
+    ui.column(() => {
+      ui.text(
+        "Fields bloom and fade where you can't see. Taste loads to find the rich ones. When their foragers start coming home late, look for the next."
+      )
+      ui.label("Time passes only when you act. Squeezing past a bee takes two turns.")
+    })
+
     ui.column(() => {
       for (key, action, bee, who, cell, what) in legend {
         line([
@@ -49,7 +53,5 @@ pub fn show() {
         ])
       }
     })
-
-    ui.label("Time passes only when you act. Squeezing past a bee takes two turns.")
   })
 }
