@@ -35,6 +35,7 @@ For a first load in summer 1, press Enter, then `ssssst3dddd`, and then Space.
 - What you sense is the same whatever lies more than a step away. So is what you're told of an action, or why it's refused.
 - Your memory starts from what you first sense, and a turn adds only what you taste, and what you sense at its end. It learns nothing of a cell more than a step away, or of a field unless one of its foragers waits beside you.
 - A taste always reaches your memory, even if the forager is gone by the end of the turn, unless you recall one from her field that's at least as fresh. Taking a load counts as tasting it, dated from her landing, and tells you the sweetness of no other load that you haven't tasted.
+- Your memory takes a trip to be late exactly when it took at least 6 turns more than the quickest that you've met from that field.
 - You sense a waiting forager's true flower, drops, trip and wait, and her sweetness only once she's been tasted.
 - Nobody pushes you, takes your load or hands you one unasked. You carry a load from when you take it until you store it.
 - An action that's possible is accepted, and takes one turn, or two for a squeeze unless autumn comes first. A refused one changes nothing in the hive or in your memory.
@@ -48,7 +49,7 @@ For a first load in summer 1, press Enter, then `ssssst3dddd`, and then Space.
 ## What's only tested
 - The screen. At each move of one whole summer, it's the same when the fields and everything beyond your touch are swapped for another summer's. It draws cells as you last touched them, and only the bees beside you.
 - That the comb, the table and the keys all number a forager by her side, whoever else is around you.
-- The other keys, the geometry, the fields, when scouts set out and meals are eaten, and what your memory makes of what you sense.
+- The other keys, the geometry, the fields, when scouts set out and meals are eaten, what you remember of a cell, and which trip you recall as a field's latest.
 - That walks lengthen as the comb fills, and that your choices matter. Bots that choose by taste win at least 16 of 20 summers, and bots that unload just anyone win at most 5. Heeding lateness helps little: a bot that ignores it does nearly as well.
 
 It's checked at run time that a load is handed only to a neighbor who has none, that no bee flies out with a load, and that none lands on another.

@@ -47,6 +47,17 @@ spec fn Memory.has_taste_from(self, flower: Flower, touch: Touch, now: Turn) -> 
     and taste.landed_at == now - offer.waited
 }
 
+// She knows of a trip to these flowers that took no more than that many turns.
+spec fn Memory.knows_trip_within(self, flower: Flower, turns: Int) -> Bool {
+  @flowers.get(flower) is some(known) and known.quickest_trip <= turns
+}
+
+spec fn has_trip_within(touches: [Touch], flower: Flower, turns: Int) -> Bool {
+  any touch in touches {
+    touch.bee is some(:waiting(offer)) and offer.flower == flower and offer.trip_turns <= turns
+  }
+}
+
 pub fn Memory.note(edit self, felt: Senses) {
   claim every place: Place {
     @cells[place] == (old @cells)[place]
@@ -72,9 +83,25 @@ pub fn Memory.note(edit self, felt: Senses) {
       or any touch in felt.beside { @has_taste_from(flower, touch, felt.now) }
   }
 
+  // The quickest trip that she knows of is the quickest that she has met, whenever it landed.
+  claim every flower: Flower {
+    every turns: Int {
+      @knows_trip_within(flower, turns)
+        == ((old self).knows_trip_within(flower, turns)
+          or has_trip_within(felt.beside, flower, turns))
+    }
+  }
+
   @note_cell(felt.underfoot)
   for at, touch in felt.beside {
     invariant every earlier in felt.beside[..at] { @has_taste_of(earlier, felt.now) }
+    invariant every flower: Flower {
+      every turns: Int {
+        @knows_trip_within(flower, turns)
+          == ((old self).knows_trip_within(flower, turns)
+            or has_trip_within(felt.beside[..at], flower, turns))
+      }
+    }
 
     @note_cell(touch)
     if touch.bee is some(:waiting(offer)) { @note_offer(offer, felt.now) }
@@ -107,6 +134,8 @@ fn Memory.note_offer(edit self, offer: Offer, now: Turn) {
 
 // Whether a trip was clearly slower than the quickest one that she knows of to the same flowers.
 pub fn Memory.is_late(self, flower: Flower, trip_turns: Int) -> Bool {
+  claim result == @knows_trip_within(flower, trip_turns - 6)
+
   @flowers.get(flower) is some(known) and trip_turns >= known.quickest_trip + lateness
 }
 

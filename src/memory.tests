@@ -31,6 +31,16 @@ test "a trip is late only by comparison with another to the same flowers" {
   expect not memory.is_late(:linden, 40)
 }
 
+test "the quickest trip counts, even if that forager landed before one who was met earlier" {
+  var memory = Memory.new()
+  memory.note(meeting(50, 0, 30, none))
+  memory.note(meeting(51, 20, 25, none))
+  expect memory.is_late(:clover, 31) and not memory.is_late(:clover, 30)
+
+  memory.note(meeting(90, 0, 31, none))
+  expect memory.is_late(:clover, 31) and not memory.is_late(:clover, 30)
+}
+
 test "old news doesn't replace new, and a taste is kept until the next" {
   var memory = Memory.new()
   memory.note(meeting(50, 2, 40, 4))
