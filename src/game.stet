@@ -134,7 +134,14 @@ pub fn Game.play(edit self, action: Action) -> Deed {
   tasted = if tasting is :nobody { none } else { @senses_while(tasting) }
   deed = @hive.play(action)
   if tasted is some(felt) { @memory.note(felt) }
+  spec midway = @memory
   @memory.note(@senses())
+
+  // The prover can find this by itself, but only after a long search.
+  prove every flower: Flower {
+    @memory.taste(flower) == midway.taste(flower) or recalls_tasted_load(@memory, flower, @hive)
+  }
+
   deed
 }
 
