@@ -13,12 +13,15 @@ None.
 7. Whom I keep waiting matters: choosing well usually wins, and unloading just anyone usually loses.
 8. While neither of us moves, a waiting forager keeps her number, and that key unloads nobody else.
 9. After I take a load, I recall a taste from her field that's at least as fresh as that load, and taking it tells me no other load's sweetness.
+10. An errand leaves the hive and my memory exactly as its steps, waits and storing would by hand.
+11. An errand goes only by what I sense and remember. Nothing farther off changes a step, or where it stops.
+12. An errand always ends, and never tastes or unloads for me.
 
 ## Other rules
 - Time passes only when the player acts.
 - She remembers cells, and not bees. Cells stay on the screen, dimly, as she last felt them, and may be out of date.
 - The whole comb is shown once the game is over, and the fields never are.
-- The help fits 80 by 24. It says that the count is from memory and that the colony eats, and advises storing a little extra.
+- The help has two pages, and each fits 80 by 24. It opens on the first, which says that the count is from memory and that the colony eats, and advises storing a little extra. `m` turns to the second, about errands, and back.
 - A load is up to 6 drops, of sweetness 1 to 9. Its honey is their product. A bee or a cell holds one load.
 - A forager dances if she waited at most 7 turns plus her sweetness. She gives up if she waited more than 10 plus twice her sweetness.
 - A dance recruits up to three foragers, and only from those who are resting.
@@ -34,4 +37,11 @@ None.
 - Three other receivers unload foragers who have waited 24 turns, the longest first. That's too late for a dance, so every dance is the player's doing.
 - The colony eats a drop every 8 turns, from the cell closest to the brood. An empty comb does it no harm before autumn.
 - Walking into a bee trades places with her, and takes two turns. Nobody pushes the player. Other bees push past each other, and each still acts once a turn.
+- The goals of `c` are the cells, off the floor and the brood, that the player doesn't remember as holding nectar, felt or not. She stores if she stands on one, and otherwise steps and judges afresh. She doesn't stop for foragers. If the goals run out, she stops and keeps her load.
+- The goal of `f` is the cell where she starts each summer, and there she waits. It ends after the first step or wait that leaves a new forager waiting beside her, or else after its tenth wait. A forager is new unless one with the same flower, trip, drops and landing turn was waiting beside her when the key was pressed.
+- Each step of an errand goes to the side that's fewest steps from any goal. Among ties, it takes a side with no bee, and then the lowest number.
+- `c` is refused with no load, or else with no goal, and `f` with a load. That costs nothing. Neither key does anything on the help, the report or the question about quitting.
+- An errand's end shows at once, and its message counts all its turns. Autumn stops it where it is, and a load that isn't stored isn't honey.
+- The cells that she stood on during an errand, the first and last included, have walls of their own color until time next passes. So a refusal or the help leaves them.
+- The hints for finding a cell and for going back to the floor name `c` and `f`, and so does the line of keys.
 - Quitting a summer in progress asks first, unless the terminal is too small to play in. Ctrl-C never asks. Nothing is saved.
