@@ -1,9 +1,10 @@
 // The state of the interface around a game.
+import ./errand { Errand, Outing }
 import ./game { Game }
 import ./hive { Action, Deed, Refusal }
 import ./season { autumn }
 
-pub type News = opening | done(Deed) | refused(Refusal)
+pub type News = opening | done(Deed) | ran(Outing) | refused(Refusal)
 
 pub type Page = help | hive
 
@@ -23,4 +24,8 @@ pub fn App.is_under_way(self) -> Bool { 0 < @game.senses().now < autumn }
 
 pub fn App.play(edit self, action: Action) {
   @news = News.done(@game.play(action)) catch refusal { :refused(refusal) }
+}
+
+pub fn App.run(edit self, task: Errand) {
+  @news = News.ran(task.run(edit @game)) catch refusal { :refused(refusal) }
 }

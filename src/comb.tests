@@ -55,3 +55,17 @@ pub fn spliced(near: Comb, here: Place, far: Comb) -> Comb {
   drops_eaten = far.drops_eaten
   Comb { spots, drops_brought_home: in_cells + in_bees + drops_eaten, drops_eaten }
 }
+
+// A comb with no bees, and this load in every cell that could hold it, except those that are
+// spared.
+pub fn full_but(spared: [Place], load: Load) -> Comb {
+  var wax = Comb.new()
+  for place in hex.places {
+    if not wax.has_room(place) or spared.has(place) { continue }
+    wax.enter(place, Bee { role: :receiver, load })
+    wax.store(place)
+    wax.leave(place)
+  }
+
+  wax
+}

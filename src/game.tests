@@ -102,3 +102,20 @@ pub fn spliced(near: Game, far: Game) -> Game {
 }
 
 pub fn true_comb(summer: Game) -> Comb { summer.hive.comb }
+
+// At turn 49 the player has a load, and is alone in the hive. Of the cells that could hold nectar,
+// she remembers all as full but `thought_empty`, and all are full but `really_empty`.
+pub fn nearly_full(here: Place, thought_empty: [Place], really_empty: [Place]) -> Game {
+  load = Load { flower: :clover, sweetness: 4, drops: 5 }
+  var known = Memory.new()
+  as_felt = comb.full_but(thought_empty, load)
+  for place in hex.places { known.note(sense(as_felt, place, 0)) }
+
+  var wax = comb.full_but(really_empty, load)
+  wax.enter(here, Bee { role: :player, load })
+  Game { hive: hive.around(wax, 49), memory: noted(known, sense(wax, here, 49)) }
+}
+
+pub fn are_alike(one: Game, other: Game) -> Bool {
+  hive.are_alike(one.hive, other.hive) and one.memory == other.memory
+}

@@ -310,3 +310,15 @@ pub fn staged(seed: u64, now: Turn, here: Place, bees: [(Place, Bee)]) -> Hive {
 pub fn spliced(near: Hive, far: Hive) -> Hive {
   Hive { ..far, comb: comb.spliced(near.comb, near.player(), far.comb), now: near.now }
 }
+
+// A hive with this comb, and no forager outside.
+pub fn around(wax: Comb, now: Turn) -> Hive { Hive { ..Hive.empty(1), comb: wax, now } }
+
+// Random generators can't be compared, so this compares what they'd draw next.
+pub fn are_alike(one: Hive, other: Hive) -> Bool {
+  var first = one.rng, second = other.rng
+  (one.comb, one.now, one.last_scouted) == (other.comb, other.now, other.last_scouted)
+    and one.fields == other.fields
+    and one.flights == other.flights
+    and first.float() == second.float()
+}

@@ -3,6 +3,7 @@ import extra/term_ui as ui
 import extra/tui { Run, Style }
 import ./app { News }
 import ./comb
+import ./errand { Outing }
 import ./forager { Decision }
 import ./game { honey_needed }
 import ./memory { Memory, Taste }
@@ -61,7 +62,17 @@ pub fn message(news: News, felt: Senses) {
       ui.label(reaction(load.flower, decision), style: mood(decision))
     :done(:stored(load)) => ui.label("You store {load.honey()} honey.", style: palette.honey)
     :done(:squeezed_past) => ui.label("You squeeze past. {hint(felt)}")
+    :ran(outing) => errand_message(outing)
     :opening | :done(:walked | :waited | :tasted) => ui.label(hint(felt))
+  }
+}
+
+fn errand_message(outing: Outing) {
+  turns = outing.turns.with_noun("turn", "turns")
+  match outing.ending {
+    :stored(load) => ui.label("You store {load.honey()} honey after {turns}.", style: palette.honey)
+    :out_of_cells => ui.label("You know of no empty cell after {turns}.", style: palette.bad)
+    :cut_short => {}  // The report shows instead.
   }
 }
 

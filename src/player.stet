@@ -17,6 +17,7 @@ pub table Refusal | message: Str {
   on_floor        | "The dance floor is kept clear. Empty cells lie to the right."
   on_brood        | "A larva lives in this cell."
   cell_in_use     | "This cell already holds nectar."
+  no_known_cell   | "You know of no empty cell."
 }
 
 pub fn Hive.player(self) -> Place {

@@ -349,3 +349,65 @@ test "all summer, cells are drawn and counted as last touched, and only touching
     state.play(Bot.choosy.choose(state.game))
   }
 }
+
+// The line of the screen that has the message.
+const message_row = 1 + comb_view.height
+
+fn message_of(screen: Str) -> Text { screen.lines()[message_row].trim() }
+
+fn without_message(screen: Str) -> List<Text> {
+  var lines = screen.lines().map(line => Text(line))
+  _ = lines.remove(message_row)
+  lines
+}
+
+// Presses an errand's key, and checks its message, and that all else is as after the keys
+// `by_hand`.
+fn expect_errand(edit state: App, key: Str, by_hand: Str, message: Str) {
+  var twin = copy state
+  shown = frame_after(edit state, key).text()
+  expect message_of(shown) == message
+  expect without_message(shown) == without_message(frame_after(edit twin, by_hand).text())
+  expect game.are_alike(state.game, twin.game)
+}
+
+fn state_after(keys: Str) -> App {
+  var state = playing()
+  _ = frame_after(edit state, keys)
+  state
+}
+
+test "c carries a load to an empty cell, and stores it" {
+  var state = state_after("ssssst3")
+  expect_errand(edit state, "c", "xddd ", "You store 45 honey after 7 turns.")
+}
+
+test "c stores at once on an empty cell" {
+  var state = state_after("ssssst3dddd")
+  expect_errand(edit state, "c", " ", "You store 45 honey after 1 turn.")
+}
+
+test "c is refused with no load, and costs nothing" {
+  var state = playing()
+  expect_errand(edit state, "c", "", "You have nothing to store.")
+}
+
+test "c stops when the last cell that might be empty proves full, and is then refused" {
+  summer = game.nearly_full(hex.at(12, 3), [hex.at(15, 3)], really_empty: [hex.at(7, 0)])
+  var state = App { seed: 1, game: summer, page: :hive }
+  expect_errand(edit state, "c", "dd", "You know of no empty cell after 2 turns.")
+  expect_errand(edit state, "c", "", "You know of no empty cell.")
+  expect state.game.senses().carried is not none
+}
+
+test "c passes a cell that proves full, and makes for the next" {
+  cells = [hex.at(14, 3), hex.at(17, 3)]
+  var state = App { seed: 1, game: game.nearly_full(hex.at(12, 3), cells, cells[1..]), page: :hive }
+  expect_errand(edit state, "c", "ddddd ", "You store 20 honey after 6 turns.")
+}
+
+test "c uses a cell that it finds eaten empty on the way" {
+  cells = [hex.at(17, 3), hex.at(13, 4)]
+  var state = App { seed: 1, game: game.nearly_full(hex.at(12, 3), cells[..1], cells), page: :hive }
+  expect_errand(edit state, "c", "dx ", "You store 20 honey after 3 turns.")
+}
