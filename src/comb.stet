@@ -6,6 +6,7 @@ import ./season { Turn }
 
 pub const door: Place = hex.at(0, 3)
 pub const nest: Place = hex.at(8, 3)
+pub const starting_cell: Place = hex.at(1, 3)  // where the player starts each summer
 pub const floor_radius = 4
 const nest_radius = 1
 

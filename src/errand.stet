@@ -5,13 +5,16 @@ import ./game { Game }
 import ./hex { Direction, Place }
 import ./hive { Action, Deed, Refusal }
 import ./memory { Memory }
-import ./nectar { Load }
-import ./season { autumn }
-import ./senses { Senses }
+import ./nectar { Drops, Flower, Load }
+import ./season { Turn, autumn }
+import ./senses { Offer, Senses }
 
-pub type Errand = carry
+// How many times the player waits for a forager before she stops.
+const max_waits = 10
 
-pub type Ending = stored(Load) | out_of_cells | cut_short
+pub type Errand = carry | find
+
+pub type Ending = stored(Load) | out_of_cells | met_forager | nobody_new | cut_short
 
 // What came of an errand.
 pub data Outing { ending: Ending, turns: Int }
@@ -20,11 +23,14 @@ pub fn Errand.run(self, edit summer: Game) -> Outing {
   start = summer.senses()
   if @refusal(start, summer.memory) is some(reason) { fail reason }
 
+  var waits = 0
   loop {
     action = @next_action(summer.senses(), summer.memory)
     deed = summer.play(action) catch _ { panic("an errand does only what's possible") }
+    if deed is :waited { waits += 1 }
+
     felt = summer.senses()
-    if @ending(deed, felt, summer.memory) is some(ending) {
+    if @ending(start, deed, waits, felt, summer.memory) is some(ending) {
       return Outing { ending, turns: felt.now - start.now }
     }
   }
@@ -32,23 +38,54 @@ pub fn Errand.run(self, edit summer: Game) -> Outing {
 
 fn Errand.refusal(self, felt: Senses, known: Memory) -> Refusal? {
   if felt.now == autumn { return :season_over }
-  if felt.carried is none { return :not_laden }
+  if self is :carry and felt.carried is none { return :not_laden }
+  if self is :find and felt.carried is not none { return :already_laden }
   if @has_goal(known) { none } else { :no_known_cell }
 }
 
 fn Errand.next_action(self, felt: Senses, known: Memory) -> Action {
-  if @is_goal(felt.underfoot.place, known) { :store } else { :walk(@best_side(felt, known)) }
+  if not @is_goal(felt.underfoot.place, known) { return :walk(@best_side(felt, known)) }
+
+  match self {
+    :carry => :store
+    :find => :wait
+  }
 }
 
 // Returns none if the errand goes on after this deed.
-fn Errand.ending(self, deed: Deed, felt: Senses, known: Memory) -> Ending? {
+fn Errand.ending(
+  self,
+  start: Senses,
+  deed: Deed,
+  waits: Int,
+  felt: Senses,
+  known: Memory,
+) -> Ending? {
   if deed is :stored(load) { return :stored(load) }
   if felt.now == autumn { return :cut_short }
-  if @has_goal(known) { none } else { :out_of_cells }
+
+  match self {
+    :carry => if @has_goal(known) { none } else { :out_of_cells }
+    :find if has_new_forager(start, felt) => :met_forager
+    :find => if waits < max_waits { none } else { :nobody_new }
+  }
+}
+
+fn has_new_forager(start: Senses, felt: Senses) -> Bool {
+  met = start.offers().map(((_, offer)) => marks_of(offer, start.now))
+  felt.offers().any(((_, offer)) => not met.has(marks_of(offer, felt.now)))
+}
+
+// Bees have no names, so a forager is known by her flower, trip, drops and landing turn.
+fn marks_of(offer: Offer, now: Turn) -> (Flower, Int, Drops, Int) {
+  (offer.flower, offer.trip_turns, offer.drops, now - offer.waited)
 }
 
 fn Errand.is_goal(self, place: Place, known: Memory) -> Bool {
-  comb.zone_of(place) is :storage and known.cells[place] is not :holding(_)
+  match self {
+    :carry => comb.zone_of(place) is :storage and known.cells[place] is not :holding(_)
+    :find => place == comb.starting_cell
+  }
 }
 
 fn Errand.has_goal(self, known: Memory) -> Bool { hex.places.any(place => @is_goal(place, known)) }

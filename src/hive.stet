@@ -75,7 +75,7 @@ spec fn leaves_player_alone(before: Comb, after: Comb) -> Bool {
 
 pub fn Hive.new(seed: u64) -> Hive {
   var hive = Hive.empty(seed)
-  hive.comb.enter(hex.at(1, 3), Bee { role: :player })
+  hive.comb.enter(comb.starting_cell, Bee { role: :player })
   hive.send_first_scouts()
   hive.scatter(:resting, forager_count - hive.flights.size, door, floor_radius)
   hive.scatter(:receiver, receiver_count, door, floor_radius + 1)

@@ -72,6 +72,8 @@ fn errand_message(outing: Outing) {
   match outing.ending {
     :stored(load) => ui.label("You store {load.honey()} honey after {turns}.", style: palette.honey)
     :out_of_cells => ui.label("You know of no empty cell after {turns}.", style: palette.bad)
+    :met_forager => ui.label("You meet a forager after {turns}.")
+    :nobody_new => ui.label("Nobody new comes in {turns}.")
     :cut_short => {}  // The report shows instead.
   }
 }

@@ -218,7 +218,7 @@ test "on any screen that's large enough, the help tells all that a player needs"
 
 test "no time passes behind the help, or the question about quitting" {
   expect screen_after("sq").contains("Abandon this summer?")
-  expect screen_after(each("s?ddd\r", "sqdddn")) == screen_after("s")
+  expect screen_after(each("s?ddd\r", "sqdddn", "s?cf\r", "sqcfn")) == screen_after("s")
 }
 
 test "q asks before it abandons a summer, unless the terminal is too small to play in" {
@@ -256,7 +256,7 @@ test "summer 1 always ends the same way for a player who only waits" {
 
 test "the report outlasts stray keys, until n starts the next summer" {
   var state = at_autumn(:idle)
-  expect frame_after(edit state, "sd 1t\r").text().contains("Autumn comes")
+  expect frame_after(edit state, "sd 1tcf\r").text().contains("Autumn comes")
   expect frame_after(edit state, "n").text().contains("Day 1/24") and state.seed == 2
 }
 
@@ -410,4 +410,96 @@ test "c uses a cell that it finds eaten empty on the way" {
   cells = [hex.at(17, 3), hex.at(13, 4)]
   var state = App { seed: 1, game: game.nearly_full(hex.at(12, 3), cells[..1], cells), page: :hive }
   expect_errand(edit state, "c", "dx ", "You store 20 honey after 3 turns.")
+}
+
+test "f walks back to the floor, and stops at the first new forager" {
+  var state = state_after("ssssst3c")
+  expect_errand(edit state, "f", "wa", "You meet a forager after 3 turns.")
+
+  [row] = forager_rows(frame_after(edit state, "").text()) else panic("there isn't just one row")
+  expect row.starts_with("3 Linden ") and row.ends_with(" 13 6 × ?")
+}
+
+test "f is refused with a load, and costs nothing" {
+  var state = state_after("ssssst3")
+  expect_errand(edit state, "f", "", "You're full. Store your load in an empty cell first.")
+}
+
+fn has_row_for(edit state: App, title: Str) -> Bool {
+  forager_rows(frame_after(edit state, "").text()).any(row => row.contains(title))
+}
+
+test "f passes over the foragers who were turned down, and waits ten times at most" {
+  var state = playing()
+  for (waits, turns, title) in [
+    ("s", "1 turn", "Bramble"),
+    ("s", "1 turn", "Clover"),
+    ("sss", "3 turns", "Thistle"),
+  ] {
+    expect not has_row_for(edit state, title)
+    expect_errand(edit state, "f", waits, "You meet a forager after {turns}.")
+    expect has_row_for(edit state, title)
+  }
+
+  for _ in 0..3 {
+    expect_errand(edit state, "f", "s".repeat(10), "Nobody new comes in 10 turns.")
+  }
+
+  expect has_row_for(edit state, "6 Thistle")
+
+  expect_errand(edit state, "f", "s".repeat(10), "You meet a forager after 10 turns.")
+  [row] = forager_rows(frame_after(edit state, "").text()) else panic("there isn't just one row")
+  expect row.starts_with("1 Clover ") and row.words().get(3) == "0"
+}
+
+test "the walk doesn't count toward f's ten waits" {
+  var state = App { seed: 1, game: game.surrounded(hex.at(5, 3), [:nobody; 6]), page: :hive }
+  expect_errand(edit state, "f", "aaaa" + "s".repeat(10), "Nobody new comes in 14 turns.")
+}
+
+// This is c with a load, else the lowest number in the table, else f.
+fn key_by_rule(edit state: App) -> Text {
+  screen = frame_after(edit state, "").text()
+  if screen.contains("Carrying") { return "c" }
+  if forager_rows(screen).first() is some(row) { row[..1] } else { "f" }
+}
+
+test "a summer of errands takes 111 keys, and autumn cuts the last one short" {
+  var state = playing(), keys = ""
+  var before_carries = List<App>()
+  while state.game.reckoning() is none {
+    key = key_by_rule(edit state)
+    if key == "c" { before_carries.push(state) }
+    _ = frame_after(edit state, key)
+    keys.add(key)
+  }
+
+  expect keys.size == 111 and keys.starts_with("f3cf3cf3c") and keys.ends_with("c")
+  for at, by_hand in ["eeed ", "dx ", "dd "] {
+    _ = frame_after(edit before_carries[at], by_hand)
+    expect game.are_alike(before_carries[at].game, state_after(keys[..3 * at + 3]).game)
+  }
+
+  // The cell that the tenth makes for has been filled.
+  expect_errand(edit before_carries[9], "c", "edeedd ", "You store 30 honey after 7 turns.")
+
+  var last = before_carries.pop() else panic("no load was carried")
+  expect last.game.senses().now == 715
+  shown = frame_after(edit last, "xddxd").text()
+  expect game.are_alike(last.game, state.game) and shown == frame_after(edit state, "").text()
+  expect shown.contains("The comb holds 2137 honey")
+  expect shown.contains("570 drops came home: 442 in cells, 38 in bees, 90 eaten.")
+}
+
+test "with f alone, summer 1 ends as it does for a player who only waits" {
+  var state = playing()
+  while state.game.reckoning() is none { _ = frame_after(edit state, "f") }
+
+  shown = frame_after(edit state, "").text()
+  expect shown.contains("The comb holds 1147 honey")
+  expect shown.contains("322 drops came home: 223 in cells, 13 in bees, 86 eaten.")
+}
+
+test "c does nothing behind the help or the question about quitting, even with a load" {
+  expect screen_after("ssssst3" + each("?c\r", "qcn")) == screen_after("ssssst3")
 }
