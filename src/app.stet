@@ -1,6 +1,7 @@
 // The state of the interface around a game.
 import ./errand { Errand, Outing }
 import ./game { Game }
+import ./hex { Place }
 import ./hive { Action, Deed, Refusal }
 import ./season { autumn }
 
@@ -12,6 +13,7 @@ pub data App {
   seed: u32,
   game: Game,
   news: News = :opening,
+  trail: List<Place> = [],  // where the last errand went, until time next passes
   page: Page = :help,
   is_confirming_quit: Bool = false,
 }
@@ -23,9 +25,16 @@ pub fn App.start_next_summer(edit self) { self = App { ..App.new(@seed +% 1), pa
 pub fn App.is_under_way(self) -> Bool { 0 < @game.senses().now < autumn }
 
 pub fn App.play(edit self, action: Action) {
-  @news = News.done(@game.play(action)) catch refusal { :refused(refusal) }
+  deed = @game.play(action) catch refusal { return @refuse(refusal) }
+  @news = :done(deed)
+  @trail = []
 }
 
 pub fn App.run(edit self, task: Errand) {
-  @news = News.ran(task.run(edit @game)) catch refusal { :refused(refusal) }
+  outing = task.run(edit @game) catch refusal { return @refuse(refusal) }
+  @news = :ran(outing)
+  @trail = outing.trail
 }
+
+// No time has passed, so the trail stays.
+fn App.refuse(edit self, refusal: Refusal) { @news = :refused(refusal) }

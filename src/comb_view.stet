@@ -19,7 +19,7 @@ data Light { wax: Style, honey: Style }
 const felt_now = Light { wax: palette.wax, honey: palette.honey }
 const remembered = Light { wax: palette.remembered_wax, honey: palette.remembered_honey }
 
-pub fn draw(edit frame: Frame, felt: Senses, known: Memory) {
+pub fn draw(edit frame: Frame, felt: Senses, known: Memory, trail: [Place]) {
   for place in hex.places {
     match known.cells[place] {
       :unknown => fill(edit frame, place, Run { text: " · ", style: palette.darkness })
@@ -38,6 +38,9 @@ pub fn draw(edit frame: Frame, felt: Senses, known: Memory) {
       fill(edit frame, touch.place, glyph)
     }
   }
+
+  // Neighbors share their walls, so the trail's are drawn last.
+  for place in trail { draw_walls(edit frame, place, palette.trail) }
 }
 
 pub fn draw_whole(edit frame: Frame, wax: Comb) {
@@ -53,11 +56,16 @@ fn fill(edit frame: Frame, place: Place, glyph: Run) {
   frame.put(column - 1, row, glyph.text, glyph.style)
 }
 
-fn draw_cell(edit frame: Frame, place: Place, stored: Load?, light: Light) {
+fn draw_walls(edit frame: Frame, place: Place, style: Style) {
   (column, row) = center_of(place)
-  frame.put(column - 1, row - 1, upper_walls, light.wax)
-  frame.put(column - 2, row, if place == comb.door { "»   │" } else { "│   │" }, light.wax)
-  frame.put(column - 1, row + 1, lower_walls, light.wax)
+  frame.put(column - 1, row - 1, upper_walls, style)
+  frame.put(column - 2, row, if place == comb.door { "»" } else { "│" }, style)
+  frame.put(column + 2, row, "│", style)
+  frame.put(column - 1, row + 1, lower_walls, style)
+}
+
+fn draw_cell(edit frame: Frame, place: Place, stored: Load?, light: Light) {
+  draw_walls(edit frame, place, light.wax)
   glyph = match stored {
     some(load) => Run { text: nectar_glyph(load.honey()), style: light.honey }
     none => Run { text: empty_glyph(comb.zone_of(place)), style: light.wax }

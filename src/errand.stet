@@ -16,22 +16,23 @@ pub type Errand = carry | find
 
 pub type Ending = stored(Load) | out_of_cells | met_forager | nobody_new | cut_short
 
-// What came of an errand.
-pub data Outing { ending: Ending, turns: Int }
+// What came of an errand. The trail is the cells that the player stood on, from first to last.
+pub data Outing { ending: Ending, turns: Int, trail: List<Place> }
 
 pub fn Errand.run(self, edit summer: Game) -> Outing {
   start = summer.senses()
   if @refusal(start, summer.memory) is some(reason) { fail reason }
 
-  var waits = 0
+  var waits = 0, trail: List<Place> = [start.underfoot.place]
   loop {
     action = @next_action(summer.senses(), summer.memory)
     deed = summer.play(action) catch _ { panic("an errand does only what's possible") }
     if deed is :waited { waits += 1 }
 
     felt = summer.senses()
+    trail.push_unique(felt.underfoot.place)
     if @ending(start, deed, waits, felt, summer.memory) is some(ending) {
-      return Outing { ending, turns: felt.now - start.now }
+      return Outing { ending, turns: felt.now - start.now, trail }
     }
   }
 }

@@ -14,6 +14,7 @@ pub const good = ink(120)
 pub const bad = ink(203)
 pub const wax = Style { ..ink(222), bold: true }
 pub const remembered_wax = ink(94)
+pub const trail = ink(33)
 pub const honey = ink(214)
 pub const remembered_honey = ink(130)
 

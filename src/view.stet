@@ -89,7 +89,7 @@ fn show_hive(edit state: App) {
   panels.status(felt, known)
   ui.canvas(
     height: :fixed(comb_view.height),
-    (edit frame) => comb_view.draw(edit frame, felt, known),
+    (edit frame) => comb_view.draw(edit frame, felt, known, state.trail),
   )
   panels.message(state.news, felt)
   panels.tables(felt, known)

@@ -1,4 +1,4 @@
-import extra/tui { Frame }
+import extra/tui { Frame, Style }
 import ./bots { Bot }
 import ./comb { Bee, Comb }
 import ./game { Neighbor }
@@ -355,20 +355,39 @@ const message_row = 1 + comb_view.height
 
 fn message_of(screen: Str) -> Text { screen.lines()[message_row].trim() }
 
-fn without_message(screen: Str) -> List<Text> {
-  var lines = screen.lines().map(line => Text(line))
-  _ = lines.remove(message_row)
-  lines
+// Each character on the screen, with its style.
+fn styled_chars(frame: Frame) -> List<List<(Char, Style)>> {
+  frame.runs().map(row => row.flat_map(run => run.text.char_list().map(char => (char, run.style))))
 }
 
-// Presses an errand's key, and checks its message, and that all else is as after the keys
-// `by_hand`.
+// The cells that have all six walls in the trail's color.
+fn trail_on(frame: Frame) -> List<hex.Place> {
+  chars = styled_chars(frame)
+  hex.places.filter(place => {
+    (column, row) = (2 * hex.across(place) + 2, 2 * hex.row_of(place) + 2)
+    [(-1, -1), (1, -1), (-2, 0), (2, 0), (-1, 1), (1, 1)].all(
+      ((across, down)) => chars[row + down][column + across].1 == palette.trail
+    )
+  })
+}
+
+// Presses an errand's key, and checks its message. All else has to be as after the keys `by_hand`,
+// apart from the color of some walls.
 fn expect_errand(edit state: App, key: Str, by_hand: Str, message: Str) {
   var twin = copy state
-  shown = frame_after(edit state, key).text()
-  expect message_of(shown) == message
-  expect without_message(shown) == without_message(frame_after(edit twin, by_hand).text())
+  frame = frame_after(edit state, key)
+  expected = styled_chars(frame_after(edit twin, by_hand))
+  expect message_of(frame.text()) == message
   expect game.are_alike(state.game, twin.game)
+
+  for row, chars in styled_chars(frame) {
+    if row == message_row { continue }
+    for column, (char, style) in chars {
+      expect char == expected[row][column].0
+      expect style == expected[row][column].1
+        or (style == palette.trail and "\u{2571} \u{2572}│»".char_list().has(char))
+    }
+  }
 }
 
 fn state_after(keys: Str) -> App {
@@ -503,3 +522,26 @@ test "with f alone, summer 1 ends as it does for a player who only waits" {
 test "c does nothing behind the help or the question about quitting, even with a load" {
   expect screen_after("ssssst3" + each("?c\r", "qcn")) == screen_after("ssssst3")
 }
+
+fn trail_after(keys: Str) -> List<hex.Place> {
+  var state = playing()
+  trail_on(frame_after(edit state, keys))
+}
+
+test "the cells that the player stood on during an errand have walls of their own color" {
+  expect trail_after("ssssst3c")
+    == ["", "x", "xd", "xdd", "xddd"].map(steps => place_after("ssssst3" + steps))
+  expect trail_after("ssssst3cf") == ["wa", "w", ""].map(steps => place_after("ssssst3c" + steps))
+  expect trail_after("f") == [place_after("")]
+  expect trail_after("af") == [comb.door, place_after("")]
+}
+
+test "the trail stays until time next passes" {
+  expect trail_after("ssssst3cf" + each("c", " ", "1", "?\r", "qn")) == trail_after("ssssst3cf")
+
+  var state = playing()
+  frame = frame_after(edit state, "ssssst3cf" + each("s", "t", "3", "d"))
+  expect frame.runs().all(row => row.all(run => run.style != palette.trail))
+}
+
+test "the next summer starts with no trail" { expect trail_after("s".repeat(719) + "fn") == [] }
