@@ -15,9 +15,15 @@ A game for a terminal of at least 80 by 24. In a dark hive, you unload returning
 | `t` | Taste the loads of the foragers beside you. |
 | `1` to `6` | Unload the forager on that side of you: 1 up-left, 2 up-right, 3 left, 4 right, 5 down-left, 6 down-right. That tastes her load too. |
 | Space | Store your load in the empty cell that you stand on. |
-| `?`, `q` | Show the help, or quit. |
+| `c` | Carry your load to an empty cell, and store it. |
+| `f` | Find a forager. |
+| `?`, `q` | Show the help, or quit. In the help, `m` turns the page. |
 
-For a first load in summer 1, press Enter, then `ssssst3dddd`, and then Space.
+`c` and `f` are errands. They cost every turn that they would by hand, and the cells that you stood on have blue walls until time next passes.
+- `c` makes for the nearest cell, off the dance floor and the brood, that you don't remember as holding nectar, and judges afresh after each step. It doesn't stop for foragers. If you know of no such cell, you stop and keep your load.
+- `f` walks to the cell where you started the summer, and waits there. It stops as soon as a new forager waits beside you, or after ten waits. Those who were beside you when you pressed it aren't new, so you can turn one down and press `f` again. It's refused if you have a load.
+
+For a first load in summer 1, press Enter, then `ssssst3dddd`, and then Space. Or with errands, press Enter, and then `f3c`.
 
 ## What's proved
 **Nectar**

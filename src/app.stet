@@ -7,7 +7,7 @@ import ./season { autumn }
 
 pub type News = opening | done(Deed) | ran(Outing) | refused(Refusal)
 
-pub type Page = help | hive
+pub type Page = help | errand_help | hive
 
 pub data App {
   seed: u32,

@@ -10,7 +10,7 @@ import ./season { Turn, autumn }
 import ./senses { Offer, Senses }
 
 // How many times the player waits for a forager before she stops.
-const max_waits = 10
+pub const max_waits = 10
 
 pub type Errand = carry | find
 

@@ -1,5 +1,6 @@
-// The page that explains the game.
+// The pages that explain the game.
 import extra/term_ui as ui
+import ./errand { max_waits }
 import ./game { honey_needed }
 import ./palette
 import ./panels { line, run }
@@ -53,5 +54,36 @@ pub fn show() {
         ])
       }
     })
+  })
+}
+
+pub fn show_errands() {
+  ui.label("E R R A N D S", style: palette.wax, align: :center)
+  ui.column(height: :fill, gap: 1, padding: (2, 1), () => {
+    ui.text(
+      "An errand does a whole walk for one key. It costs every turn that it would by hand, and the hive carries on. It never tastes or unloads for you."
+    )
+    explain_errand(
+      "c",
+      "carries your load to an empty cell, and stores it.",
+      "You make for the nearest cell, off the dance floor and the brood, that you don't remember as holding nectar. If it proves full, you go on to the next. If you know of no other, you stop and keep your load. You don't stop for foragers.",
+    )
+    explain_errand(
+      "f",
+      "finds you a forager, when you have no load.",
+      "You walk to the cell where you started the summer, and wait there. You stop as soon as a new forager waits beside you, or after {max_waits} waits. Those beside you when you press f aren't new, so you can turn one down and press f again.",
+    )
+    line([
+      run("The cells that you stood on have ", palette.plain),
+      run("blue walls", palette.trail),
+      run(", until time next passes.", palette.plain),
+    ])
+  })
+}
+
+fn explain_errand(key: Str, summary: Str, details: Str) {
+  ui.column(() => {
+    line([run(key, palette.wax, 3), run(summary, palette.strong)])
+    ui.column(padding: (3, 0), () => ui.text(details))
   })
 }

@@ -93,7 +93,7 @@ fn hint(felt: Senses) -> Str {
       return "This cell is empty. Press Space to store your load."
     }
 
-    return "Find an empty cell for your load."
+    return "Find an empty cell for your load. Press c to carry it there."
   }
 
   offers = felt.offers()
@@ -108,7 +108,7 @@ fn hint(felt: Senses) -> Str {
   if zone is :floor {
     "Foragers come in at the door (»). Look around, or wait."
   } else {
-    "The foragers are on the dance floor, to the left."
+    "The foragers are on the dance floor, to the left. Press f."
   }
 }
 

@@ -48,7 +48,7 @@ fn show_page(edit state: App) {
   if state.game.reckoning() is some(end) { return show_report(edit state, end) }
 
   match state.page {
-    :help => show_help(edit state)
+    :help | :errand_help => show_help(edit state)
     :hive => show_hive(edit state)
   }
 
@@ -68,8 +68,14 @@ fn show_help(edit state: App) {
     state.page = :hive
   }
 
-  help.show()
-  panels.keys([("Enter", "play"), ("q", "quit")])
+  is_first_page = state.page is :help
+  if ui.is_pressed(:char('m')) {
+    state.page = if is_first_page { :errand_help } else { :help }
+  }
+
+  if is_first_page { help.show() } else { help.show_errands() }
+  other_page = if is_first_page { "more: the errands c and f" } else { "back to the first page" }
+  panels.keys([("Enter", "play"), ("q", "quit"), ("m", other_page)])
 }
 
 fn show_report(edit state: App, end: Reckoning) {
@@ -99,8 +105,9 @@ fn show_hive(edit state: App) {
     ("t", "taste"),
     ("1-6", "unload"),
     ("Space", "store"),
+    ("c", "carry"),
+    ("f", "find"),
     ("?", "help"),
-    ("q", "quit"),
   ])
 }
 

@@ -176,9 +176,9 @@ test "the game opens on the help, which fits the screen" {
 }
 
 // What the help shows at this size, with one space between words.
-fn help_words(size: (Int, Int) = (80, 24)) -> Text {
+fn help_words(size: (Int, Int) = (80, 24), keys: Str = "") -> Text {
   var state = App.new(1)
-  frame_after(edit state, "", size).text().words().list().join(" ")
+  frame_after(edit state, keys, size).text().words().list().join(" ")
 }
 
 test "the help warns that the count may be too high" {
@@ -205,7 +205,7 @@ const help_topics: List<Text> = [
   "t taste «o< leaving forager ░▒█ poor to rich honey",
   "1-6 unload >z< resting forager · not felt yet",
   "Space store >n< nurse; r, receiver » the door",
-  "Enter play q quit",
+  "Enter play q quit m more: the errands c and f",
 ]
 
 test "on any screen that's large enough, the help tells all that a player needs" (
@@ -214,6 +214,40 @@ test "on any screen that's large enough, the help tells all that a player needs"
 ) {
   shown = help_words(each((80, 24), (80 + Int(spare_columns), 24 + Int(spare_rows))))
   expect help_topics.filter(topic => not shown.contains(topic)) == []
+}
+
+const errand_topics: List<Text> = [
+  "It costs every turn that it would by hand",
+  "c carries your load to an empty cell, and stores it.",
+  "You don't stop for foragers.",
+  "f finds you a forager, when you have no load.",
+  "or after 10 waits.",
+  "so you can turn one down and press f again.",
+  "The cells that you stood on have blue walls, until time next passes.",
+  "Enter play q quit m back to the first page",
+]
+
+test "on any screen that's large enough, the help's second page explains the errands" (
+  spare_columns: u8,
+  spare_rows: u8,
+) {
+  shown = help_words(each((80, 24), (80 + Int(spare_columns), 24 + Int(spare_rows))), "m")
+  expect errand_topics.filter(topic => not shown.contains(topic)) == [] and not shown.contains("…")
+}
+
+test "m turns the help's pages, and the help always opens on the first" {
+  expect help_words(keys: each("mm", "m\r?", "m??")) == help_words()
+  expect screen_after("s" + each("m", "?mcf\r")) == screen_after("s")
+}
+
+test "the line of keys names the errands and the help" {
+  expect screen_after("").lines()[23].trim()
+    == "weadzx walk  s wait  t taste  1-6 unload  Space store  c carry  f find  ? help"
+}
+
+test "the hints name the errands" {
+  expect message_of(screen_after("ssssst3x")).contains("Press c")
+  expect message_of(screen_after("ssssst3cd")).contains("Press f")
 }
 
 test "no time passes behind the help, or the question about quitting" {
@@ -274,6 +308,15 @@ test "no keys leave anything cut off the screen" (seed: u32, choices: List<u8>) 
 test "a hint still fits after the news of a squeeze" {
   expect screen_after("sssssta")
     .contains("You squeeze past. Unload a forager by her number, or look for a better one.")
+}
+
+test "the hints that name an errand still fit after the news of a squeeze" {
+  expect message_of(screen_after("ssssst3a"))
+    == "You squeeze past. Find an empty cell for your load. Press c to carry it there."
+
+  var state = App { seed: 1, game: game.surrounded(hex.at(12, 3), [:resting; 6]), page: :hive }
+  expect message_of(frame_after(edit state, "d").text())
+    == "You squeeze past. The foragers are on the dance floor, to the left. Press f."
 }
 
 test "all summer, the screen is the same whatever lies outside or more than a step away" {
