@@ -1,5 +1,5 @@
 // Types into the built program, PROGRAM, on a terminal of its own, and checks what it draws.
-// It stores one load, and then waits out the whole summer.
+// It stores one load, and waits out the whole summer. Then it runs errands through all of the next.
 import exec
 import net
 import settings
@@ -34,6 +34,10 @@ fn main() {
   wait_for(terminal, edit screen, "You store 45 honey.")
   terminal.add("s".repeat(720).bytes)
   wait_for(terminal, edit screen, "Autumn comes.")
+  terminal.add("n".bytes)
+  wait_for(terminal, edit screen, "Day 1/24")
+  terminal.add("f123456c".repeat(100).bytes)
+  wait_for(terminal, edit screen, "seed 2")
   terminal.add("q".bytes)
 
   // Read to the end, since it can't end while the terminal's buffer is full.

@@ -1,0 +1,132 @@
+// These tests compare errands with a player who follows their rules by hand. She shares none of
+// their code, and counts steps by spreading out from the goals.
+import ./bots { Bot }
+import ./game { Neighbor }
+import ./senses { Touch }
+
+fn goals_by_hand(task: Errand, known: Memory) -> List<Place> {
+  if task is :find { return [Game.new(1).senses().underfoot.place] }
+  hex.places.filter(place => {
+    comb.zone_of(place) is not :floor | :brood and known.cells[place] is :unknown | :empty
+  })
+}
+
+fn step_by_hand(goals: [Place], felt: Senses) -> Direction {
+  var reached = Set.of(goals)
+  loop {
+    closest = felt.beside.filter(touch => reached.has(touch.place))
+    if closest.first() is some(first) {
+      chosen = closest.first_where(touch => touch.bee is none) else first
+      return Direction.all[felt.number_at(chosen.place) - 1]
+    }
+
+    reached.extend(reached.keys().flat_map(place => hex.neighbors(place)))
+  }
+}
+
+fn was_beside(offer: Offer, start: Senses, turns_since: Int) -> Bool {
+  start.offers().any(((_, before)) => {
+    offer == Offer { ..before, sweetness: offer.sweetness, waited: before.waited + turns_since }
+  })
+}
+
+fn by_hand(task: Errand, edit summer: Game) -> Outing {
+  start = summer.senses()
+  if start.now == 720 { fail Refusal.season_over }
+  if task is :find and start.carried is not none { fail Refusal.already_laden }
+  if task is :carry and start.carried is none { fail Refusal.not_laden }
+  if goals_by_hand(task, summer.memory).is_empty() { fail Refusal.no_known_cell }
+
+  var trail = List<Place>(), waits = 0
+  loop {
+    felt = summer.senses()
+    turns = felt.now - start.now
+    goals = goals_by_hand(task, summer.memory)
+    trail.push_unique(felt.underfoot.place)
+    if start.carried is some(load) and felt.carried is none {
+      return Outing { ending: :stored(load), turns, trail }
+    }
+
+    if felt.now == 720 { return Outing { ending: :cut_short, turns, trail } }
+    if goals.is_empty() { return Outing { ending: :out_of_cells, turns, trail } }
+    if task is :find and felt.offers().any(((_, offer)) => not was_beside(offer, start, turns)) {
+      return Outing { ending: :met_forager, turns, trail }
+    }
+
+    if waits == 10 { return Outing { ending: :nobody_new, turns, trail } }
+
+    if not goals.has(felt.underfoot.place) {
+      _ = summer.play(:walk(step_by_hand(goals, felt)))
+    } else if task is :carry {
+      _ = summer.play(:store)
+    } else {
+      _ = summer.play(:wait)
+      waits += 1
+    }
+  }
+}
+
+type Answer = ran(Outing) | refused(Refusal)
+
+fn expect_as_by_hand(task: Errand, edit summer: Game) {
+  var twin = copy summer
+  answer = Answer.ran(task.run(edit summer)) catch refusal { :refused(refusal) }
+  expected = Answer.ran(by_hand(task, edit twin)) catch refusal { :refused(refusal) }
+  expect answer == expected
+  expect game.are_alike(summer, twin)
+}
+
+test "at each move of a summer, either errand would go as it does by hand" {
+  var summer = Game.new(4)
+  loop {
+    for task in Errand.all {
+      var trial = copy summer
+      expect_as_by_hand(task, edit trial)
+    }
+
+    if summer.reckoning() is not none { return }
+    _ = summer.play(Bot.choosy.choose(summer))
+  }
+}
+
+test "in any crowd, an errand goes as it does by hand" (here: Place, neighbors: [Neighbor; 6]) {
+  var summer = game.surrounded(here, neighbors)
+  if each(false, true) and summer.senses().offers().first() is some((giver, _)) {
+    _ = summer.play(:unload(giver))
+  }
+
+  for task in Errand.all { expect_as_by_hand(task, edit summer) }
+}
+
+test "however a full comb is misremembered, carrying goes as it does by hand" (
+  here: Place,
+  thought_empty: List<Place>,
+  really_empty: List<Place>,
+) {
+  var summer = game.nearly_full(here, thought_empty, really_empty)
+  expect_as_by_hand(:carry, edit summer)
+}
+
+fn beside(offer: Offer, side: Int, now: Turn) -> Senses {
+  here = comb.starting_cell
+  Senses {
+    now,
+    carried: none,
+    underfoot: Touch { place: here, stored: none, bee: :player },
+    beside: [Touch { place: hex.neighbors(here)[side - 1], stored: none, bee: :waiting(offer) }],
+  }
+}
+
+test "a forager is known by her flower, trip, drops and landing turn, wherever she stands" {
+  met = Offer { flower: :clover, drops: 5, sweetness: none, trip_turns: 25, waited: 4 }
+  same = Offer { ..met, waited: 7 }
+  (offer, is_new) = each(
+    (same, false),
+    (Offer { ..same, sweetness: 3 }, false),
+    (Offer { ..same, flower: :linden }, true),
+    (Offer { ..same, trip_turns: 26 }, true),
+    (Offer { ..same, drops: 6 }, true),
+    (Offer { ..same, waited: 4 }, true),
+  )
+  expect has_new_forager(beside(met, 1, now: 50), beside(offer, each(1, 6), now: 53)) == is_new
+}
