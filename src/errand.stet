@@ -3,7 +3,7 @@
 import ./comb
 import ./game { Game }
 import ./hex { Direction, Place }
-import ./hive { Action, Deed, Refusal }
+import ./hive { Action, Deed, Hive, Refusal }
 import ./memory { Memory }
 import ./nectar { Drops, Flower, Load }
 import ./season { Turn, autumn }
@@ -20,11 +20,48 @@ pub type Ending = stored(Load) | out_of_cells | met_forager | nobody_new | cut_s
 pub data Outing { ending: Ending, turns: Int, trail: List<Place> }
 
 pub fn Errand.run(self, edit summer: Game) -> Outing {
+  // It always ends, and its message counts all its turns.
+  claim terminates
+  claim if succeeds {
+    result.turns >= 1 and summer.now() == (old summer).now() + result.turns
+  }
+
+  // A refused errand costs nothing, and any other is run.
+  claim match @refusal((old summer).senses(), (old summer).memory) {
+    some(expected) => fails reason and reason == expected and identical(summer, old summer)
+    none => succeeds
+  }
+
+  // It acts only as the player does by hand, and never tastes or unloads for her.
+  claim never uses Hive.play except [Game.play]
+  claim before Game.play(_, action) {
+    action is :walk(_) or action == if self is :carry { :store } else { :wait }
+  }
+
+  // Each action is chosen from what she then senses and remembers.
+  claim before Game.play(current, action) {
+    action == @next_action(current.senses(), current.memory)
+  }
+
+  // It stops as soon as it has a reason to, and that reason is true of what she then knows.
+  claim before Game.play(_, _) { Errand.ending never returned some(_) }
+  claim if succeeds {
+    match result.ending {
+      :stored(load) => Game.play returned :stored(load)
+      :out_of_cells => self is :carry and not @has_goal(summer.memory)
+      :met_forager => self is :find and has_new_forager((old summer).senses(), summer.senses())
+      :nobody_new => self is :find and not has_new_forager((old summer).senses(), summer.senses())
+      :cut_short => summer.now() == autumn
+    }
+  }
+
   start = summer.senses()
   if @refusal(start, summer.memory) is some(reason) { fail reason }
 
   var waits = 0, trail: List<Place> = [start.underfoot.place]
   loop {
+    decreases autumn - summer.now()
+
     action = @next_action(summer.senses(), summer.memory)
     deed = summer.play(action) catch _ { panic("an errand does only what's possible") }
     if deed is :waited { waits += 1 }
@@ -92,6 +129,14 @@ fn Errand.is_goal(self, place: Place, known: Memory) -> Bool {
 fn Errand.has_goal(self, known: Memory) -> Bool { hex.places.any(place => @is_goal(place, known)) }
 
 fn Errand.steps_to_goal(self, from: Place, known: Memory) -> Int {
+  claim any place: Place {
+    @is_goal(place, known) and hex.distance(from, place) == result
+  }
+
+  claim every place: Place {
+    if @is_goal(place, known) { result <= hex.distance(from, place) }
+  }
+
   goal = hex.nearest(from, place => @is_goal(place, known))
     else panic("an errand ends once it has no goal")
   hex.distance(from, goal)
@@ -100,12 +145,33 @@ fn Errand.steps_to_goal(self, from: Place, known: Memory) -> Int {
 // The side that's fewest steps from any goal. Ties go to one with no bee, and then the lowest
 // number.
 fn Errand.best_side(self, felt: Senses, known: Memory) -> Direction {
+  claim hex.step(felt.underfoot.place, result) is some(chosen) and every side: Direction {
+    if hex.step(felt.underfoot.place, side) is some(other) {
+      (@steps_to_goal(chosen, known), has_bee(felt, chosen), Int(result))
+        <= (@steps_to_goal(other, known), has_bee(felt, other), Int(side))
+    }
+  }
+
+  // She never wanders: each step leaves her closer to a goal than she was.
+  claim if not @is_goal(felt.underfoot.place, known) {
+    hex.step(felt.underfoot.place, result) is some(chosen)
+      and @steps_to_goal(chosen, known) < @steps_to_goal(felt.underfoot.place, known)
+  }
+
+  prove every goal: Place { hex.has_step_toward(felt.underfoot.place, goal) } by {
+    hex.some_side_is_closer(felt.underfoot.place, goal)
+  }
+
   ranks = Direction.all.filter_map(side => {
     next = try hex.step(felt.underfoot.place, side)
-    has_bee = felt.beside.any(touch => touch.place == next and touch.bee is not none)
-    (side, (@steps_to_goal(next, known), has_bee, Int(side)))
+    is_crowded = felt.beside.any(touch => touch.place == next and touch.bee is not none)
+    (side, (@steps_to_goal(next, known), is_crowded, Int(side)))
   })
 
   (side, _) = ranks.min_by(((_, rank)) => rank) else panic("every cell has a neighbor")
   side
+}
+
+spec fn has_bee(felt: Senses, place: Place) -> Bool {
+  any touch in felt.beside { touch.place == place and touch.bee is not none }
 }

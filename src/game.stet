@@ -51,6 +51,8 @@ pub fn Game.new(seed: u64) -> Game {
   game
 }
 
+pub spec fn Game.now(self) -> Int { @hive.now }
+
 pub fn Game.senses(self) -> Senses {
   claim result == sense(@hive.comb, @hive.player(), @hive.now)
   claim result.underfoot.bee == :player
@@ -89,6 +91,8 @@ pub fn Game.play(edit self, action: Action) -> Deed {
   claim Hive.play.calls.size == 1
   claim before Hive.play(_, played) { played == action }
   claim if succeeds { Hive.play returned result } else { Hive.play never returned _ }
+
+  claim if succeeds { @now() > (old self).now() }
 
   claim if fails {
     identical(self, old self)

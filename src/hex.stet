@@ -59,6 +59,14 @@ pub proof fn one_step_away_is_a_neighbor(place: Place, other: Place) {
   claim if distance(other, place) == 1 { neighbors(place).has(other) }
 }
 
+pub spec fn has_step_toward(from: Place, goal: Place) -> Bool {
+  from == goal or any side in Direction.all {
+    step(from, side) is some(next) and distance(next, goal) < distance(from, goal)
+  }
+}
+
+pub proof fn some_side_is_closer(from: Place, goal: Place) { claim has_step_toward(from, goal) }
+
 // The closest place to `from` that's wanted, which may be `from` itself.
 pub fn nearest(from: Place, is_wanted: fn(Place) -> Bool) -> Place? {
   claim if result is some(found) { is_wanted(found) }

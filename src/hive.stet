@@ -126,6 +126,7 @@ fn Hive.let_bees_act(edit self) {
     invariant tasted_count(@comb) <= tasted_count(old @comb)
 
     while not has_acted[place] and @comb.role_at(place) is some(role) {
+      decreases has_acted.count(is_marked => not is_marked)
       invariant are_accounted_for(@landed, @comb, @unloaded)
       invariant leaves_player_alone(old @comb, @comb)
       invariant tasted_count(@comb) <= tasted_count(old @comb)
