@@ -50,7 +50,7 @@ For a first load in summer 1, press Enter, then `ssssst3dddd`, and then Space. O
 - An errand always ends, and counts all its turns. A refused one changes nothing in the hive or in your memory.
 - It plays its actions one at a time, as your keys do. `c` only walks and stores, and `f` only walks and waits, so neither tastes or unloads for you.
 - Each action is chosen from what you then sense and remember, and nothing else.
-- Each step leaves you closer to a goal than you were. It goes to the side that's fewest steps from any goal, and among ties to one with no bee, and then the lowest number.
+- Each step takes you closer to the goals, as you remember them before it. It goes to the side that's fewest steps from any goal, and among ties to one with no bee, and then the lowest number.
 
 ## Where the proofs stop
 - They're about calls that return. That the game never panics is only tested.

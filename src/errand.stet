@@ -82,6 +82,10 @@ fn Errand.refusal(self, felt: Senses, known: Memory) -> Refusal? {
 }
 
 fn Errand.next_action(self, felt: Senses, known: Memory) -> Action {
+  claim if result is :walk(side) {
+    not @is_goal(felt.underfoot.place, known) and side == @best_side(felt, known)
+  }
+
   if not @is_goal(felt.underfoot.place, known) { return :walk(@best_side(felt, known)) }
 
   match self {
