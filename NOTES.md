@@ -1,7 +1,7 @@
 # Notes
 
 ## Open questions
-None.
+- What should `k` do about a forager who hasn't been tasted? Its ticket has it stop at the very turn that she changes her mind. But that turn gives away her sweetness, which the player hasn't sensed, and so breaks rule 11. For now `k` stops at the first turn at which she could have changed it, which keeps rules 11 and 13. It could instead ignore her, or be refused until she's tasted.
 
 ## Rules that must always hold
 1. Every drop brought home is in a bee, in a cell or recorded as eaten.
@@ -16,12 +16,13 @@ None.
 10. An errand leaves the hive and my memory exactly as its steps, waits and storing would by hand.
 11. An errand goes only by what I sense and remember. Nothing farther off changes a step, or where it stops.
 12. An errand always ends, and never tastes or unloads for me.
+13. `k` never waits past the turn at which a forager that it watches changes her mind.
 
 ## Other rules
 - Time passes only when the player acts.
 - She remembers cells, and not bees. Cells stay on the screen, dimly, as she last felt them, and may be out of date.
 - The whole comb is shown once the game is over, and the fields never are.
-- The help has two pages, and each fits 80 by 24. It opens on the first, which says that the count is from memory and that the colony eats, and advises storing a little extra. `m` turns to the second, about errands, and back.
+- The help has two pages, and each fits 80 by 24. It opens on the first, which says that the count is from memory and that the colony eats, and advises storing a little extra. It names `c`, `f` and `k`, and `m` turns to the second, which explains them, and back.
 - A load is up to 6 drops, of sweetness 1 to 9. Its honey is their product. A bee or a cell holds one load.
 - A forager dances if she waited at most 7 turns plus her sweetness. She gives up if she waited more than 10 plus twice her sweetness.
 - A dance recruits up to three foragers, and only from those who are resting.
@@ -39,9 +40,12 @@ None.
 - Walking into a bee trades places with her, and takes two turns. Nobody pushes the player. Other bees push past each other, and each still acts once a turn.
 - The goals of `c` are the cells, off the floor and the brood, that the player doesn't remember as holding nectar, felt or not. She stores if she stands on one, and otherwise steps and judges afresh. She doesn't stop for foragers. If the goals run out, she stops and keeps her load.
 - The goal of `f` is the cell where she starts each summer, and there she waits. It ends after the first step or wait that leaves a new forager waiting beside her, or else after its tenth wait. A forager is new unless one with the same flower, trip, drops and landing turn was waiting beside her when the key was pressed.
+- `k` waits where the player stands, laden or not. It watches the foragers who are waiting beside her when the key is pressed, except those who she can tell would already give up. It ends after the first wait at which one of them is gone, or would do something else than when the key was pressed. If there are several, it tells of the one whose number was then the lowest. One who is gone is told of as gone, whatever she would do.
+- `k` knows a forager as `f` does, on any side. If several share those marks, it also goes by what was tasted of them, and one is gone once fewer like her are beside the player.
+- `k` takes an untasted load to be of any sweetness. So it watches that forager unless she has waited over 28 turns, and stops when her wait reaches 9 to 17, or an odd number up to 29. It then says "The clover forager may have changed her mind, after 5 turns.", unless another is gone or has surely changed hers.
 - Each step of an errand goes to the side that's fewest steps from any goal. Among ties, it takes a side with no bee, and then the lowest number.
-- `c` is refused with no load, or else with no goal, and `f` with a load. That costs nothing. Neither key does anything on the help, the report or the question about quitting.
+- `c` is refused with no load, or else with no goal, `f` with a load, and `k` with nobody to watch. That costs nothing. None of these keys does anything on the help, the report or the question about quitting.
 - An errand's end shows at once, and its message counts all its turns. Autumn stops it where it is, and a load that isn't stored isn't honey.
 - The cells that she stood on during an errand, the first and last included, have walls of their own color until time next passes. So a refusal or the help leaves them.
-- The hints for finding a cell and for going back to the floor name `c` and `f`, and so does the line of keys.
+- The hints for finding a cell and for going back to the floor name `c` and `f`. The line of keys names those and `k`, and has no room for Space.
 - Quitting a summer in progress asks first, unless the terminal is too small to play in. Ctrl-C never asks. Nothing is saved.
