@@ -1,6 +1,7 @@
 // Errands, which play several of the player's actions for one key. Every choice in one is made by a
 // function that's given only what she senses and remembers.
 import ./comb
+import ./forager { Decision }
 import ./game { Game }
 import ./hex { Direction, Place }
 import ./hive { Action, Deed, Hive, Refusal }
@@ -12,9 +13,18 @@ import ./senses { Offer, Senses }
 // How many times the player waits for a forager before she stops.
 pub const max_waits = 10
 
-pub type Errand = carry | find
+pub type Errand = carry | find | keep
 
-pub type Ending = stored(Load) | out_of_cells | met_forager | nobody_new | cut_short
+pub type Ending =
+  | stored(Load)
+  | out_of_cells
+  | met_forager
+  | nobody_new
+  | saw(Flower, Change)
+  | cut_short
+
+// What became of a forager whom the player kept waiting.
+pub type Change = gone | would_now(Decision)
 
 // What came of an errand. The trail is the cells that the player stood on, from first to last.
 pub data Outing { ending: Ending, turns: Int, trail: List<Place> }
@@ -51,6 +61,8 @@ pub fn Errand.run(self, edit summer: Game) -> Outing {
       :out_of_cells => self is :carry and not @has_goal(summer.memory)
       :met_forager => self is :find and has_new_forager((old summer).senses(), summer.senses())
       :nobody_new => self is :find and not has_new_forager((old summer).senses(), summer.senses())
+      :saw(flower, change) =>
+        self is :keep and first_change((old summer).senses(), summer.senses()) == (flower, change)
       :cut_short => summer.now() == autumn
     }
   }
@@ -78,6 +90,7 @@ fn Errand.refusal(self, felt: Senses, known: Memory) -> Refusal? {
   if felt.now == autumn { return :season_over }
   if self is :carry and felt.carried is none { return :not_laden }
   if self is :find and felt.carried is not none { return :already_laden }
+  if self is :keep and watched(felt).is_empty() { return :nobody_to_watch }
   if @has_goal(known) { none } else { :no_known_cell }
 }
 
@@ -90,7 +103,7 @@ fn Errand.next_action(self, felt: Senses, known: Memory) -> Action {
 
   match self {
     :carry => :store
-    :find => :wait
+    :find | :keep => :wait
   }
 }
 
@@ -110,6 +123,10 @@ fn Errand.ending(
     :carry => if @has_goal(known) { none } else { :out_of_cells }
     :find if has_new_forager(start, felt) => :met_forager
     :find => if waits < max_waits { none } else { :nobody_new }
+    :keep => {
+      (flower, change) = try first_change(start, felt)
+      :saw(flower, change)
+    }
   }
 }
 
@@ -123,10 +140,36 @@ fn marks_of(offer: Offer, now: Turn) -> (Flower, Int, Drops, Int) {
   (offer.flower, offer.trip_turns, offer.drops, now - offer.waited)
 }
 
+// The foragers who may yet change their minds, lowest number first.
+fn watched(start: Senses) -> List<Offer> {
+  start.offers().map(((_, offer)) => offer).filter(offer => offer.decision() != :give_up)
+}
+
+fn first_change(start: Senses, felt: Senses) -> (Flower, Change)? {
+  changes = watched(start).filter_map(offer => (offer.flower, try change_in(offer, start, felt)))
+  changes.first()
+}
+
+// The offer is as it was at the start.
+fn change_in(offer: Offer, start: Senses, felt: Senses) -> Change? {
+  if count_alike(offer, start.now, felt) < count_alike(offer, start.now, start) { return :gone }
+
+  decision = try Offer { ..offer, waited: offer.waited + felt.now - start.now }.decision()
+  if decision == offer.decision() { none } else { :would_now(decision) }
+}
+
+// Foragers who flew together can have the same marks, and then only a taste may tell them apart.
+fn count_alike(offer: Offer, met_at: Turn, felt: Senses) -> Int {
+  felt.offers().count(((_, other)) => {
+    marks_of(other, felt.now) == marks_of(offer, met_at) and other.sweetness == offer.sweetness
+  })
+}
+
 fn Errand.is_goal(self, place: Place, known: Memory) -> Bool {
   match self {
     :carry => comb.zone_of(place) is :storage and known.cells[place] is not :holding(_)
     :find => place == comb.starting_cell
+    :keep => true  // She waits wherever she stands.
   }
 }
 

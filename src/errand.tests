@@ -30,9 +30,53 @@ fn was_beside(offer: Offer, start: Senses, turns_since: Int) -> Bool {
   })
 }
 
+fn mind_by_hand(waited: Int, sweetness: Int) -> Decision {
+  if waited > 10 + 2 * sweetness { return :give_up }
+  if waited > 7 + sweetness { :go_back } else { :dance }
+}
+
+fn keep_by_hand(edit summer: Game) -> Outing {
+  start = summer.senses()
+  trail: List<Place> = [start.underfoot.place]
+  met = start.offers().map(((_, offer)) => offer)
+  kept = met.filter(
+    offer => offer.sweetness is none
+      or mind_by_hand(offer.waited, offer.sweetness else 9) != :give_up
+  )
+  if kept.is_empty() { fail Refusal.nobody_to_watch }
+
+  var turns = 0
+  loop {
+    _ = summer.play(:wait)
+    turns += 1
+    if start.now + turns == 720 { return Outing { ending: :cut_short, turns, trail } }
+
+    // She ticks off each forager who's still here, and is left with those who have gone.
+    var missing = copy met
+    for (_, offer) in summer.senses().offers() {
+      if missing.find(Offer { ..offer, waited: offer.waited - turns }) is some(at) {
+        _ = missing.remove(at)
+      }
+    }
+
+    for offer in kept {
+      if missing.has(offer) {
+        return Outing { ending: :saw(offer.flower, :gone), turns, trail }
+      }
+
+      sweetness = offer.sweetness else continue
+      mind = mind_by_hand(offer.waited + turns, sweetness)
+      if mind != mind_by_hand(offer.waited, sweetness) {
+        return Outing { ending: :saw(offer.flower, :would_now(mind)), turns, trail }
+      }
+    }
+  }
+}
+
 fn by_hand(task: Errand, edit summer: Game) -> Outing {
   start = summer.senses()
   if start.now == 720 { fail Refusal.season_over }
+  if task is :keep { return keep_by_hand(edit summer) }
   if task is :find and start.carried is not none { fail Refusal.already_laden }
   if task is :carry and start.carried is none { fail Refusal.not_laden }
   if goals_by_hand(task, summer.memory).is_empty() { fail Refusal.no_known_cell }
@@ -76,7 +120,7 @@ fn expect_as_by_hand(task: Errand, edit summer: Game) {
   expect game.are_alike(summer, twin)
 }
 
-test "at each move of a summer, either errand would go as it does by hand" {
+test "at each move of a summer, any errand would go as it does by hand" {
   var summer = Game.new(4)
   loop {
     for task in Errand.all {
@@ -96,6 +140,20 @@ test "in any crowd, an errand goes as it does by hand" (here: Place, neighbors: 
   }
 
   for task in Errand.all { expect_as_by_hand(task, edit summer) }
+}
+
+test "in any crowd, tasted or not, k goes as it does by hand until it's refused" (
+  here: Place,
+  neighbors: [Neighbor; 6],
+) {
+  var summer = game.surrounded(here, neighbors)
+  if each(false, true) and not summer.senses().offers().is_empty() { _ = summer.play(:taste) }
+
+  loop {
+    pressed_at = summer.senses().now
+    expect_as_by_hand(:keep, edit summer)
+    if summer.senses().now == pressed_at or pressed_at > 100 { return }
+  }
 }
 
 test "however a full comb is misremembered, carrying goes as it does by hand" (
@@ -129,4 +187,28 @@ test "a forager is known by her flower, trip, drops and landing turn, wherever s
     (Offer { ..same, waited: 4 }, true),
   )
   expect has_new_forager(beside(met, 1, now: 50), beside(offer, each(1, 6), now: 53)) == is_new
+}
+
+test "k knows a forager by the same marks, wherever she stands" {
+  met = Offer { flower: :clover, drops: 5, sweetness: 9, trip_turns: 25, waited: 4 }
+  same = Offer { ..met, waited: 7 }
+  (offer, is_gone) = each(
+    (same, false),
+    (Offer { ..same, flower: :linden }, true),
+    (Offer { ..same, trip_turns: 26 }, true),
+    (Offer { ..same, drops: 6 }, true),
+    (Offer { ..same, waited: 4 }, true),
+  )
+  expect first_change(beside(met, 1, now: 50), beside(offer, each(1, 6), now: 53))
+    == if is_gone { (Flower.clover, Change.gone) } else { none }
+}
+
+test "of two foragers with the same marks, k misses the one that it watches, and no other" {
+  sweet = Offer { flower: :clover, drops: 5, sweetness: 9, trip_turns: 25, waited: 20 }
+  thin = Offer { ..sweet, sweetness: 1 }
+  (twin, stayer, is_gone) = each((sweet, sweet, true), (thin, thin, true), (thin, sweet, false))
+  var start = beside(twin, 1, now: 50)
+  start.beside += beside(sweet, 2, now: 50).beside
+  expect first_change(start, beside(Offer { ..stayer, waited: 21 }, 1, now: 51))
+    == if is_gone { (Flower.clover, Change.gone) } else { none }
 }

@@ -3,7 +3,7 @@ import extra/term_ui as ui
 import extra/tui { Run, Style }
 import ./app { News }
 import ./comb
-import ./errand { Outing }
+import ./errand { Change, Outing }
 import ./forager { Decision }
 import ./game { honey_needed }
 import ./memory { Memory, Taste }
@@ -74,9 +74,19 @@ fn errand_message(outing: Outing) {
     :out_of_cells => ui.label("You know of no empty cell after {turns}.", style: palette.bad)
     :met_forager => ui.label("You meet a forager after {turns}.")
     :nobody_new => ui.label("Nobody new comes in {turns}.")
+    :saw(flower, change) => ui.label("The {flower.name} forager {news_of(change)}, after {turns}.")
     :cut_short => {}  // The report shows instead.
   }
 }
+
+fn news_of(change: Change) -> Text {
+  match change {
+    :gone => "is gone"
+    :would_now(decision) => "would now {words_for(decision)}"
+  }
+}
+
+fn words_for(decision: Decision) -> Text { decision.name.replace("_", " ") }
 
 fn reaction(flower: Flower, decision: Decision) -> Text {
   match decision {
@@ -142,7 +152,7 @@ fn prospect(offer: Offer) -> List<Run> {
   decision = forager.decide(offer.waited, sweetness)
   [
     run("{offer.drops} × {sweetness}", flavor(sweetness), 7),
-    run(decision.name.replace("_", " "), mood(decision)),
+    run(words_for(decision), mood(decision)),
   ]
 }
 

@@ -88,6 +88,7 @@ fn show_hive(edit state: App) {
   if pressed_action(state.game.senses()) is some(action) { state.play(action) }
   if ui.is_pressed(:char('c')) { state.run(:carry) }
   if ui.is_pressed(:char('f')) { state.run(:find) }
+  if ui.is_pressed(:char('k')) { state.run(:keep) }
   if ui.is_pressed(:char('?')) { state.page = :help }
 
   felt = state.game.senses()

@@ -237,7 +237,7 @@ test "on any screen that's large enough, the help's second page explains the err
 
 test "m turns the help's pages, and the help always opens on the first" {
   expect help_words(keys: each("mm", "m\r?", "m??")) == help_words()
-  expect screen_after("s" + each("m", "?mcf\r")) == screen_after("s")
+  expect screen_after("s" + each("m", "?mcfk\r")) == screen_after("s")
 }
 
 test "the line of keys names the errands and the help" {
@@ -252,7 +252,7 @@ test "the hints name the errands" {
 
 test "no time passes behind the help, or the question about quitting" {
   expect screen_after("sq").contains("Abandon this summer?")
-  expect screen_after(each("s?ddd\r", "sqdddn", "s?cf\r", "sqcfn")) == screen_after("s")
+  expect screen_after(each("s?ddd\r", "sqdddn", "s?cfk\r", "sqcfkn")) == screen_after("s")
 }
 
 test "q asks before it abandons a summer, unless the terminal is too small to play in" {
@@ -290,7 +290,7 @@ test "summer 1 always ends the same way for a player who only waits" {
 
 test "the report outlasts stray keys, until n starts the next summer" {
   var state = at_autumn(:idle)
-  expect frame_after(edit state, "sd 1tcf\r").text().contains("Autumn comes")
+  expect frame_after(edit state, "sd 1tcfk\r").text().contains("Autumn comes")
   expect frame_after(edit state, "n").text().contains("Day 1/24") and state.seed == 2
 }
 
@@ -433,8 +433,8 @@ fn expect_errand(edit state: App, key: Str, by_hand: Str, message: Str) {
   }
 }
 
-fn state_after(keys: Str) -> App {
-  var state = playing()
+fn state_after(keys: Str, seed: u32 = 1) -> App {
+  var state = playing(seed)
   _ = frame_after(edit state, keys)
   state
 }
@@ -564,6 +564,68 @@ test "with f alone, summer 1 ends as it does for a player who only waits" {
 
 test "c does nothing behind the help or the question about quitting, even with a load" {
   expect screen_after("ssssst3" + each("?c\r", "qcn")) == screen_after("ssssst3")
+}
+
+fn expect_kept(edit state: App, waits: Size, message: Str) {
+  expect_errand(edit state, "k", "s".repeat(waits), message)
+  expect trail_on(frame_after(edit state, "")) == [state.game.senses().underfoot.place]
+}
+
+test "k waits until a forager would do something else" {
+  var state = state_after("ssssst")
+  expect_kept(edit state, 5, "The clover forager would now go back, after 5 turns.")
+  expect_kept(edit state, 3, "The thistle forager would now go back, after 3 turns.")
+  expect_kept(edit state, 1, "The clover forager would now give up, after 1 turn.")
+}
+
+test "if two foragers change together, k tells of the lower number" {
+  var state = state_after("ssssstkkk")
+  expect_kept(edit state, 3, "The bramble forager would now go back, after 3 turns.")
+
+  rows = forager_rows(frame_after(edit state, "").text())
+  expect rows.has("3 Bramble 29 17 5 × 9 go back") and rows.has("4 Thistle 25 13 6 × 1 give up")
+  expect message_of(frame_after(edit state, "3").text())
+    == "She heads back to the bramble, but tells nobody."
+}
+
+test "k stops when a forager is gone, and is refused once the rest would give up" {
+  var state = state_after("ssssstkkkk")
+  expect_kept(edit state, 9, "The bramble forager is gone, after 9 turns.")
+  expect forager_rows(frame_after(edit state, "").text()).map(row => row.ends_with("give up"))
+    == [true, true]
+  expect_errand(edit state, "k", "", "Nobody beside you will change her mind.")
+}
+
+test "k is refused with nobody beside the player, and costs nothing" {
+  var state = playing()
+  expect_errand(edit state, "k", "", "Nobody beside you will change her mind.")
+}
+
+test "k waits with a load too" {
+  var state = state_after("ssssst3")
+  expect_kept(edit state, 4, "The clover forager would now go back, after 4 turns.")
+  expect frame_after(edit state, "").text().contains("Carrying 5 × 9")
+}
+
+test "a forager who comes later doesn't stop k" {
+  var state = state_after("ft", seed: 3)
+  expect_kept(edit state, 7, "The clover forager would now go back, after 7 turns.")
+
+  var before = state_after("ftss", seed: 3), after = state_after("ftsss", seed: 3)
+  expect not has_row_for(edit before, "Thistle") and has_row_for(edit after, "Thistle")
+}
+
+test "k follows a forager who's pushed to another side" {
+  var state = state_after("f3cft", seed: 11)
+  expect has_row_for(edit state, "3 Heather")
+  expect_kept(edit state, 6, "The heather forager would now go back, after 6 turns.")
+  expect has_row_for(edit state, "1 Heather")
+}
+
+test "autumn cuts k short" {
+  shown = screen_after("s".repeat(715) + "tk")
+  expect shown.contains("The comb holds 1147 honey")
+    and shown == screen_after("s".repeat(715) + "tssss")
 }
 
 fn trail_after(keys: Str) -> List<hex.Place> {
