@@ -1,12 +1,12 @@
 // Errands, which play several of the player's actions for one key. Every choice in one is made by a
 // function that's given only what she senses and remembers.
 import ./comb
-import ./forager { Decision }
+import ./forager { Decision, decide }
 import ./game { Game }
 import ./hex { Direction, Place }
 import ./hive { Action, Deed, Hive, Refusal }
 import ./memory { Memory }
-import ./nectar { Drops, Flower, Load }
+import ./nectar { Drops, Flower, Load, Sweetness, sweetnesses }
 import ./season { Turn, autumn }
 import ./senses { Offer, Senses }
 
@@ -24,7 +24,7 @@ pub type Ending =
   | cut_short
 
 // What became of a forager whom the player kept waiting.
-pub type Change = gone | would_now(Decision)
+pub type Change = gone | would_now(Decision) | may_have_changed
 
 // What came of an errand. The trail is the cells that the player stood on, from first to last.
 pub data Outing { ending: Ending, turns: Int, trail: List<Place> }
@@ -142,20 +142,29 @@ fn marks_of(offer: Offer, now: Turn) -> (Flower, Int, Drops, Int) {
 
 // The foragers who may yet change their minds, lowest number first.
 fn watched(start: Senses) -> List<Offer> {
-  start.offers().map(((_, offer)) => offer).filter(offer => offer.decision() != :give_up)
+  start.offers().map(((_, offer)) => offer).filter(offer => {
+    sweetnesses.any(
+      sweetness => offer.may_be(sweetness) and decide(offer.waited, sweetness) != :give_up
+    )
+  })
 }
 
+// What's certain is told ahead of what may be.
 fn first_change(start: Senses, felt: Senses) -> (Flower, Change)? {
   changes = watched(start).filter_map(offer => (offer.flower, try change_in(offer, start, felt)))
-  changes.first()
+  changes.first_where(((_, change)) => change != :may_have_changed) else changes.first()
 }
 
 // The offer is as it was at the start.
 fn change_in(offer: Offer, start: Senses, felt: Senses) -> Change? {
   if count_alike(offer, start.now, felt) < count_alike(offer, start.now, start) { return :gone }
 
-  decision = try Offer { ..offer, waited: offer.waited + felt.now - start.now }.decision()
-  if decision == offer.decision() { none } else { :would_now(decision) }
+  // An untasted load may have any sweetness, since going by the true one would give it away.
+  waited = offer.waited + felt.now - start.now
+  sweetness = try sweetnesses.first_where(
+    guess => offer.may_be(guess) and decide(waited, guess) != decide(offer.waited, guess)
+  )
+  if offer.sweetness is none { :may_have_changed } else { :would_now(decide(waited, sweetness)) }
 }
 
 // Foragers who flew together can have the same marks, and then only a taste may tell them apart.

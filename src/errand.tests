@@ -35,14 +35,16 @@ fn mind_by_hand(waited: Int, sweetness: Int) -> Decision {
   if waited > 7 + sweetness { :go_back } else { :dance }
 }
 
+// The waits at which a forager with a load of some sweetness changes her mind.
+const turning_waits: List<Int> = [9, 10, 11, 12, 13, 14, 15, 16, 17, 19, 21, 23, 25, 27, 29]
+
 fn keep_by_hand(edit summer: Game) -> Outing {
   start = summer.senses()
   trail: List<Place> = [start.underfoot.place]
   met = start.offers().map(((_, offer)) => offer)
-  kept = met.filter(
-    offer => offer.sweetness is none
-      or mind_by_hand(offer.waited, offer.sweetness else 9) != :give_up
-  )
+
+  // An untasted load may be the sweetest.
+  kept = met.filter(offer => mind_by_hand(offer.waited, offer.sweetness else 9) != :give_up)
   if kept.is_empty() { fail Refusal.nobody_to_watch }
 
   var turns = 0
@@ -68,6 +70,12 @@ fn keep_by_hand(edit summer: Game) -> Outing {
       mind = mind_by_hand(offer.waited + turns, sweetness)
       if mind != mind_by_hand(offer.waited, sweetness) {
         return Outing { ending: :saw(offer.flower, :would_now(mind)), turns, trail }
+      }
+    }
+
+    for offer in kept {
+      if offer.sweetness is none and turning_waits.has(offer.waited + turns) {
+        return Outing { ending: :saw(offer.flower, :may_have_changed), turns, trail }
       }
     }
   }
@@ -153,6 +161,25 @@ test "in any crowd, tasted or not, k goes as it does by hand until it's refused"
     pressed_at = summer.senses().now
     expect_as_by_hand(:keep, edit summer)
     if summer.senses().now == pressed_at or pressed_at > 100 { return }
+  }
+}
+
+fn kept_alone(sweetness: Sweetness, waited: game.Wait) -> Answer {
+  var neighbors = [Neighbor.nobody; 6]
+  neighbors[0] = :waiting(Load { flower: :clover, sweetness, drops: 5 }, waited)
+  var summer = game.surrounded(comb.starting_cell, neighbors)
+  Answer.ran(Errand.keep.run(edit summer)) catch refusal { :refused(refusal) }
+}
+
+test "k neither gives away an untasted sweetness, nor waits past a change of mind" {
+  (sweetness, waited) = (Sweetness(each(1..10)), game.Wait(each(0..31)))
+  answer = kept_alone(sweetness, waited)
+  expect answer == kept_alone(5, waited)
+
+  mind = mind_by_hand(waited, sweetness)
+  match answer {
+    :ran(outing) => expect mind_by_hand(waited + outing.turns - 1, sweetness) == mind
+    :refused(_) => expect mind is :give_up
   }
 }
 

@@ -15,6 +15,8 @@ pub const max_drops = 6
 pub type Sweetness = Int where 1 <= it <= max_sweetness
 pub type Drops = Int where 1 <= it <= max_drops
 
+pub const sweetnesses: List<Sweetness> = List.filled_by(max_sweetness, at => Sweetness(at + 1))
+
 // What one bee carries, or one cell holds.
 pub data Load { flower: Flower, sweetness: Sweetness, drops: Drops }
 

@@ -83,6 +83,7 @@ fn news_of(change: Change) -> Text {
   match change {
     :gone => "is gone"
     :would_now(decision) => "would now {words_for(decision)}"
+    :may_have_changed => "may have changed her mind"
   }
 }
 

@@ -1,6 +1,5 @@
 // All that the player can tell about the hive at one moment.
 import ./comb { Bee, Comb, Spot }
-import ./forager { Decision }
 import ./hex { Direction, Place }
 import ./nectar { Drops, Flower, Load, Sweetness }
 import ./season { Turn }
@@ -8,8 +7,10 @@ import ./season { Turn }
 // A waiting forager. Her scent gives her flower away, but only a taste tells the sweetness.
 pub data Offer { flower: Flower, drops: Drops, sweetness: Sweetness?, trip_turns: Int, waited: Int }
 
-// What she would do if she were unloaded now, which can be told only after a taste.
-pub fn Offer.decision(self) -> Decision? { forager.decide(@waited, try @sweetness) }
+// For all that the player can tell, the load may be this sweet.
+pub fn Offer.may_be(self, sweetness: Sweetness) -> Bool {
+  @sweetness is none or @sweetness == sweetness
+}
 
 pub type Presence =
   | player

@@ -622,6 +622,20 @@ test "k follows a forager who's pushed to another side" {
   expect has_row_for(edit state, "1 Heather")
 }
 
+test "k stops as soon as an untasted forager may have changed her mind" {
+  var state = state_after("sssss")
+  expect_kept(edit state, 5, "The bramble forager may have changed her mind, after 5 turns.")
+  expect_kept(edit state, 1, "The clover forager may have changed her mind, after 1 turn.")
+}
+
+test "k tells of a sure change ahead of one that may be" {
+  var state = state_after("st" + "s".repeat(14))
+  expect forager_rows(frame_after(edit state, "").text())[..2]
+    == ["1 Clover 28 14 5 × ?", "3 Bramble 29 15 5 × 9 dance"]
+  expect_kept(edit state, 1, "The clover forager may have changed her mind, after 1 turn.")
+  expect_kept(edit state, 1, "The bramble forager would now go back, after 1 turn.")
+}
+
 test "autumn cuts k short" {
   shown = screen_after("s".repeat(715) + "tk")
   expect shown.contains("The comb holds 1147 honey")
