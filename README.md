@@ -17,11 +17,13 @@ A game for a terminal of at least 80 by 24. In a dark hive, you unload returning
 | Space | Store your load in the empty cell that you stand on. |
 | `c` | Carry your load to an empty cell, and store it. |
 | `f` | Find a forager. |
+| `k` | Keep the foragers beside you waiting, until one changes her mind. |
 | `?`, `q` | Show the help, or quit. In the help, `m` turns the page. |
 
-`c` and `f` are errands. They cost every turn that they would by hand, and the cells that you stood on have blue walls until time next passes.
+`c`, `f` and `k` are errands. They cost every turn that they would by hand, and the cells that you stood on have blue walls until time next passes.
 - `c` makes for the nearest cell, off the dance floor and the brood, that you don't remember as holding nectar, and judges afresh after each step. It doesn't stop for foragers. If you know of no such cell, you stop and keep your load.
 - `f` walks to the cell where you started the summer, and waits there. It stops as soon as a new forager waits beside you, or after ten waits. Those who were beside you when you pressed it aren't new, so you can turn one down and press `f` again. It's refused if you have a load.
+- `k` waits where you stand, with or without a load. It watches the foragers who are beside you when you press it, except those who would already give up, and stops as soon as one is gone or would do something else if unloaded. So you can take a load without starting a dance. Those who come later don't stop it, and it's refused with nobody to watch. Taste first: `k` knows no more than you do, so it stops whenever an untasted forager may have changed her mind.
 
 For a first load in summer 1, press Enter, then `ssssst3dddd`, and then Space. Or with errands, press Enter, and then `f3c`.
 

@@ -61,7 +61,7 @@ pub fn show_errands() {
   ui.label("E R R A N D S", style: palette.wax, align: :center)
   ui.column(height: :fill, gap: 1, padding: (2, 1), () => {
     ui.text(
-      "An errand does a whole walk for one key. It costs every turn that it would by hand, and the hive carries on. It never tastes or unloads for you."
+      "An errand walks or waits for one key. It costs every turn that it would by hand, and the hive carries on. It never tastes or unloads for you."
     )
     explain_errand(
       "c",
@@ -71,7 +71,12 @@ pub fn show_errands() {
     explain_errand(
       "f",
       "finds you a forager, when you have no load.",
-      "You walk to the cell where you started the summer, and wait there. You stop as soon as a new forager waits beside you, or after {max_waits} waits. Those beside you when you press f aren't new, so you can turn one down and press f again.",
+      "You walk to your starting cell, and wait there. You stop as soon as a new forager waits beside you, or after {max_waits} waits. Those beside you when you press f aren't new, so you can turn one down and press f again.",
+    )
+    explain_errand(
+      "k",
+      "keeps the foragers beside you waiting, until one changes her mind.",
+      "You wait, laden or not, until one is gone or would do something else if unloaded. Latecomers and those who would give up don't count. Taste first, or you stop whenever one may have changed her mind.",
     )
     line([
       run("The cells that you stood on have ", palette.plain),

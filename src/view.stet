@@ -74,7 +74,7 @@ fn show_help(edit state: App) {
   }
 
   if is_first_page { help.show() } else { help.show_errands() }
-  other_page = if is_first_page { "more: the errands c and f" } else { "back to the first page" }
+  other_page = if is_first_page { "more: the errands c, f and k" } else { "back to the first page" }
   panels.keys([("Enter", "play"), ("q", "quit"), ("m", other_page)])
 }
 
@@ -105,9 +105,9 @@ fn show_hive(edit state: App) {
     ("s", "wait"),
     ("t", "taste"),
     ("1-6", "unload"),
-    ("Space", "store"),
     ("c", "carry"),
     ("f", "find"),
+    ("k", "keep"),
     ("?", "help"),
   ])
 }

@@ -205,7 +205,7 @@ const help_topics: List<Text> = [
   "t taste «o< leaving forager ░▒█ poor to rich honey",
   "1-6 unload >z< resting forager · not felt yet",
   "Space store >n< nurse; r, receiver » the door",
-  "Enter play q quit m more: the errands c and f",
+  "Enter play q quit m more: the errands c, f and k",
 ]
 
 test "on any screen that's large enough, the help tells all that a player needs" (
@@ -223,6 +223,9 @@ const errand_topics: List<Text> = [
   "f finds you a forager, when you have no load.",
   "or after 10 waits.",
   "so you can turn one down and press f again.",
+  "k keeps the foragers beside you waiting, until one changes her mind.",
+  "until one is gone or would do something else if unloaded.",
+  "Taste first, or you stop whenever one may have changed her mind.",
   "The cells that you stood on have blue walls, until time next passes.",
   "Enter play q quit m back to the first page",
 ]
@@ -242,7 +245,7 @@ test "m turns the help's pages, and the help always opens on the first" {
 
 test "the line of keys names the errands and the help" {
   expect screen_after("").lines()[23].trim()
-    == "weadzx walk  s wait  t taste  1-6 unload  Space store  c carry  f find  ? help"
+    == "weadzx walk  s wait  t taste  1-6 unload  c carry  f find  k keep  ? help"
 }
 
 test "the hints name the errands" {

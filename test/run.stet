@@ -1,5 +1,6 @@
 // Types into the built program, PROGRAM, on a terminal of its own, and checks what it draws.
-// It stores one load, and waits out the whole summer. Then it runs errands through all of the next.
+// It stores one load, and waits out the whole summer. Then it runs errands through all of the
+// next two: one with c and f, and one with k.
 import exec
 import net
 import settings
@@ -38,6 +39,12 @@ fn main() {
   wait_for(terminal, edit screen, "Day 1/24")
   terminal.add("f123456c".repeat(100).bytes)
   wait_for(terminal, edit screen, "seed 2")
+  terminal.add("n".bytes)
+  wait_for(terminal, edit screen, "Day 1/24")
+  terminal.add("ftk".bytes)
+  wait_for(terminal, edit screen, "The clover forager would now go back, after 7 turns.")
+  terminal.add("ftkkk".repeat(200).bytes)
+  wait_for(terminal, edit screen, "seed 3")
   terminal.add("q".bytes)
 
   // Read to the end, since it can't end while the terminal's buffer is full.
