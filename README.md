@@ -50,7 +50,8 @@ For a first load in summer 1, press Enter, then `ssssst3dddd`, and then Space. O
 
 **Errands**
 - An errand always ends, and counts all its turns. A refused one changes nothing in the hive or in your memory.
-- It plays its actions one at a time, as your keys do. `c` only walks and stores, and `f` only walks and waits, so neither tastes or unloads for you.
+- It plays its actions one at a time, as your keys do. `c` only walks and stores, `f` only walks and waits, and `k` only waits, once for each turn that it counts. So none tastes or unloads for you.
+- `k` never waits past the turn at which a forager who was beside you when you pressed it changes her mind. If she's untasted, that holds whatever her sweetness.
 - Each action is chosen from what you then sense and remember, and nothing else.
 - Each step takes you closer to the goals, as you remember them before it. It goes to the side that's fewest steps from any goal, and among ties to one with no bee, and then the lowest number.
 
@@ -64,6 +65,7 @@ For a first load in summer 1, press Enter, then `ssssst3dddd`, and then Space. O
 - The screen. At each move of one whole summer, it's the same when the fields and everything beyond your touch are swapped for another summer's. It draws cells as you last touched them, and only the bees beside you.
 - That the comb, the table and the keys all number a forager by her side, whoever else is around you.
 - Which cells are an errand's goals, when it's refused, where it stops, and that the hive never refuses one of its actions. Errands are compared with a player who follows their rules by hand, from her senses and memory alone: at each move of one whole summer, in drawn crowds, and on drawn combs that she misremembers. Both have to leave the same hive and the same memory.
+- That `k` stops when a forager is gone, that it stops no sooner than its rules say, and whom it tells of. Also that an untasted forager's sweetness changes neither where it stops nor what it says.
 - An errand's message and its trail.
 - The other keys, the geometry, the fields, when scouts set out and meals are eaten, what you remember of a cell, and which trip you recall as a field's latest.
 - That walks lengthen as the comb fills, and that your choices matter. Bots that choose by taste win at least 16 of 20 summers, and bots that unload just anyone win at most 5. Heeding lateness helps little: a bot that ignores it does nearly as well.

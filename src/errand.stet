@@ -48,6 +48,16 @@ pub fn Errand.run(self, edit summer: Game) -> Outing {
     action is :walk(_) or action == if self is :carry { :store } else { :wait }
   }
 
+  // Keeping is one wait for each turn, and nothing else.
+  claim before Game.play(_, action) {
+    if self is :keep { action is :wait }
+  }
+
+  claim if succeeds and self is :keep { Game.play.calls.size == result.turns }
+
+  // It never waits past a change of mind: nobody had changed hers before its last wait.
+  claim if succeeds and self is :keep { are_unmoved((old summer).senses(), result.turns - 1) }
+
   // Each action is chosen from what she then senses and remembers.
   claim before Game.play(current, action) {
     action == @next_action(current.senses(), current.memory)
@@ -73,6 +83,7 @@ pub fn Errand.run(self, edit summer: Game) -> Outing {
   var waits = 0, trail: List<Place> = [start.underfoot.place]
   loop {
     decreases autumn - summer.now()
+    invariant if self is :keep { are_unmoved(start, summer.now() - start.now) }
 
     action = @next_action(summer.senses(), summer.memory)
     deed = summer.play(action) catch _ { panic("an errand does only what's possible") }
@@ -142,6 +153,15 @@ fn marks_of(offer: Offer, now: Turn) -> (Flower, Int, Drops, Int) {
 
 // The foragers who may yet change their minds, lowest number first.
 fn watched(start: Senses) -> List<Offer> {
+  claim every touch in start.beside {
+    if touch.bee is some(:waiting(offer)) {
+      result.has(offer) or every turns: Int {
+        if turns >= 0 { is_unmoved(offer, turns) }
+      }
+    }
+  }
+
+  prove every sweetness: Sweetness { sweetnesses[sweetness - 1] == sweetness }
   start.offers().map(((_, offer)) => offer).filter(offer => {
     sweetnesses.any(
       sweetness => offer.may_be(sweetness) and decide(offer.waited, sweetness) != :give_up
@@ -149,14 +169,48 @@ fn watched(start: Senses) -> List<Offer> {
   })
 }
 
+// After that many more turns, each forager beside the player would do as she would now.
+spec fn are_unmoved(start: Senses, turns: Int) -> Bool {
+  every touch in start.beside {
+    if touch.bee is some(:waiting(offer)) { is_unmoved(offer, turns) }
+  }
+}
+
+// That's so for her load's sweetness, or for any if it's untasted.
+spec fn is_unmoved(offer: Offer, turns: Int) -> Bool {
+  every sweetness: Sweetness {
+    if (offer.sweetness else sweetness) == sweetness {
+      mind_after(offer.waited + turns, sweetness) == mind_after(offer.waited, sweetness)
+    }
+  }
+}
+
+// This is what `decide` is proved to give, but for a wait of any size.
+spec fn mind_after(wait: Int, sweetness: Sweetness) -> Decision {
+  if wait <= 7 + sweetness { return :dance }
+  if wait > 10 + 2 * sweetness { :give_up } else { :go_back }
+}
+
 // What's certain is told ahead of what may be.
 fn first_change(start: Senses, felt: Senses) -> (Flower, Change)? {
+  claim if result is none and start.now <= felt.now { are_unmoved(start, felt.now - start.now) }
+
   changes = watched(start).filter_map(offer => (offer.flower, try change_in(offer, start, felt)))
   changes.first_where(((_, change)) => change != :may_have_changed) else changes.first()
 }
 
 // The offer is as it was at the start.
 fn change_in(offer: Offer, start: Senses, felt: Senses) -> Change? {
+  claim if result is none { is_unmoved(offer, felt.now - start.now) }
+
+  // A change of mind is told only of a tasted forager, and is then true.
+  claim if result is some(:would_now(decision)) {
+    offer.sweetness is some(tasted)
+      and decision == mind_after(offer.waited + felt.now - start.now, tasted)
+      and decision != mind_after(offer.waited, tasted)
+  }
+
+  prove every sweetness: Sweetness { sweetnesses[sweetness - 1] == sweetness }
   if count_alike(offer, start.now, felt) < count_alike(offer, start.now, start) { return :gone }
 
   // An untasted load may have any sweetness, since going by the true one would give it away.
