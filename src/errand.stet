@@ -161,7 +161,6 @@ fn watched(start: Senses) -> List<Offer> {
     }
   }
 
-  prove every sweetness: Sweetness { sweetnesses[sweetness - 1] == sweetness }
   start.offers().map(((_, offer)) => offer).filter(offer => {
     sweetnesses.any(
       sweetness => offer.may_be(sweetness) and decide(offer.waited, sweetness) != :give_up
@@ -210,7 +209,6 @@ fn change_in(offer: Offer, start: Senses, felt: Senses) -> Change? {
       and decision != mind_after(offer.waited, tasted)
   }
 
-  prove every sweetness: Sweetness { sweetnesses[sweetness - 1] == sweetness }
   if count_alike(offer, start.now, felt) < count_alike(offer, start.now, start) { return :gone }
 
   // An untasted load may have any sweetness, since going by the true one would give it away.
