@@ -1,0 +1,16 @@
+# Reviews
+
+## 2027-01-08, after the errand `k`
+No bug found.
+
+### For the owner to decide
+Both follow NOTES.md. The keys come after Enter.
+1. **`k` saves few keys if a forager is untasted.** The ticket has it stop when she changes her mind, but it stops whenever she might have. In summer 1, after `s`, the first `k` takes 9 turns, and each of the next eleven takes 1 and says "may have changed her mind". Tasting first doesn't always help, since a forager can land during the taste: `stk` stops that way too. This is the open question in NOTES.md.
+2. **`f` overlooks a forager who looks just like one beside you.** In summer 825, after `fff2cffffff3cff`, three foragers are beside you. `f` then says "Nobody new comes in 10 turns.", though a fourth came at the sixth wait and is in the table. She has the same flower, trip, drops and landing turn as the one on side 5, so by the errands' ticket she isn't new. The lost turns can cost a dance. It happened in 8 of about 22,000 presses of `f` on the starting cell. `k` counts such twins, and `f` could too.
+
+### What was tried
+- The built program on a terminal: the ticket's eight cases, README.md's openings, bad seeds, no terminal, and the summer after the largest seed. Also keys behind the help, the report and the question about quitting, odd keys, a paste, resizing down to 1 by 1, and Ctrl-C.
+- 3,000 summers of random keys, with no panic. Each of their 83,000 runs of `k` was replayed with `s` against the true hive. It always left the same comb and memory, and never waited past a change of mind or a watched forager's going.
+- The balance with errands, over 300 summers. Taking only sweet loads won 94%, unloading just anyone 8 to 16%, and only waiting none.
+- Standing all summer on each cell, in three summers. It never jammed the other bees.
+- The gap in "Honey counted", over 1,000 summers of `f123456c`. At autumn it was at most 55 too high, and it never showed 2400 for a colony that died.
