@@ -35,14 +35,15 @@ For a first load in summer 1, press Enter, then `ssssst3dddd`, and then Space. O
 
 **Foragers**
 - A forager lands when she's due, with the load that she gathered, and waits until she's unloaded. Nothing changes her landing time, her trip or her load meanwhile. Bees have no names, so the proof knows her by those three together.
-- When she's unloaded, that wait and that load's sweetness decide whether she starts to dance, sets off for her flowers, or rests. Within 8 turns she always dances, and after 28 she always gives up. A longer wait or a thinner load never makes her keener.
-- A dance lasts nine turns. Every third one recruits a bee, if any is resting, and sends her to the dancer's flowers. It changes no other bee's job. A bee who takes off flies to the flowers that she was sent to.
+- When she's unloaded, her wait and her load's sweetness decide whether she dances, goes back to her flowers, or gives up and rests. She always dances if she waited 8 turns or fewer, and always gives up if she waited more than 28. A longer wait or a thinner load never makes her keener.
+- A dance lasts nine turns. On every third turn it recruits a bee, if any is resting, and sends her to the dancer's flowers. It changes no other bee's job. A bee who takes off flies to the flowers that she was sent to.
 - Another receiver unloads only a forager who has waited at least 24 turns, and whom nobody has outwaited. That never starts a dance.
 
 **You**
 - What you sense is the same whatever lies more than a step away. So is what you're told of an action, or why it's refused.
-- Your memory starts from what you first sense, and a turn adds only what you taste, and what you sense at its end. It learns nothing of a cell more than a step away, or of a field unless one of its foragers waits beside you.
-- A taste always reaches your memory, even if the forager is gone by the end of the turn, unless you recall one from her field that's at least as fresh. Taking a load counts as tasting it, dated from her landing, and tells you the sweetness of no other load that you haven't tasted.
+- Your memory starts from what you first sense, and an action adds only what you taste, and what you sense once it's over. It learns nothing of a cell more than a step away, or of a field unless one of its foragers waits beside you.
+- You remember a taste, even if the forager is gone by the end of the turn, unless you recall one from her field that's at least as fresh. A taste is as old as her landing.
+- Taking a load counts as tasting it, and tells you the sweetness of no other untasted load.
 - Your memory takes a trip to be late exactly when it took at least 6 turns more than the quickest that you've met from that field.
 - You sense a waiting forager's true flower, drops, trip and wait, and her sweetness only once she's been tasted.
 - Nobody pushes you, takes your load or hands you one unasked. You carry a load from when you take it until you store it.
@@ -50,16 +51,16 @@ For a first load in summer 1, press Enter, then `ssssst3dddd`, and then Space. O
 
 **Errands**
 - An errand always ends, and counts all its turns. A refused one changes nothing in the hive or in your memory.
-- It plays its actions one at a time, as your keys do. `c` only walks and stores, `f` only walks and waits, and `k` only waits, once for each turn that it counts. So none tastes or unloads for you.
+- It plays its actions one at a time, as your keys do. `c` only walks and stores, `f` only walks and waits, and `k` only waits. So none tastes or unloads for you.
 - `k` never waits past the turn at which a forager who was beside you when you pressed it changes her mind. If she's untasted, that holds whatever her sweetness.
 - Each action is chosen from what you then sense and remember, and nothing else.
-- Each step takes you closer to the goals, as you remember them before it. It goes to the side that's fewest steps from any goal, and among ties to one with no bee, and then the lowest number.
+- Each step takes you closer to a goal, which is a cell that the errand is then making for. You step to the side that's fewest steps from any goal. Ties go to a side with no bee, and then to the lowest number.
 
 ## Where the proofs stop
-- They're about calls that return. That the game never panics is only tested.
+- They say nothing about a crash. That the game never crashes is only tested.
 - They end at your senses and memory, and don't cover the screen or the keys.
 - They take the comb's geometry as given: what a step is, and where the floor and the brood lie.
-- Those about other bees say what a bee does when she acts. That she acts once in each turn, and finds her way, is only tested.
+- They say what happens when another bee dances, takes off or unloads a forager. That she gets on with her job, once in each turn, and finds her way, is only tested. So it's only tested that a dance keeps going, and that another receiver ever comes.
 
 ## What's only tested
 - The screen. At each move of one whole summer, it's the same when the fields and everything beyond your touch are swapped for another summer's. It draws cells as you last touched them, and only the bees beside you.
