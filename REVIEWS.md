@@ -14,3 +14,14 @@ Both follow NOTES.md. The keys come after Enter.
 - The balance with errands, over 300 summers. Taking only sweet loads won 94%, unloading just anyone 8 to 16%, and only waiting none.
 - Standing all summer on each cell, in three summers. It never jammed the other bees.
 - The gap in "Honey counted", over 1,000 summers of `f123456c`. At autumn it was at most 55 too high, and it never showed 2400 for a colony that died.
+
+## 2027-01-08, a second look
+No bug found, and nothing new for the owner to decide. The two points above still stand.
+
+### What was tried
+- The gap that README.md names in the other bees' work, over 4,000 summers. Each of about 26,000 dances ran down a turn at a time. The other receivers never stalled: once a forager was first in line, one was unloaded within about 40 turns. They do fall behind in a busy hive, and the longest wait seen was 140 turns.
+- Winning without a choice: 22 loops of keys that ignore sweetness, over 500 summers each. They took other sides first, stood on other cells, or kept everyone waiting, by `k` or for a fixed time. The best won 13%, against 91% for taking only sweet loads.
+- Summers that can't be won. There's none among seeds 0 to 1999: a player who goes by taste won each on some try.
+- Lateness against the true fields, over 5,000 summers. No forager was marked late before her field faded. Of those who set out a day or more after it faded, under 1% went unmarked, since the mark goes by the quickest trip that the player has met. No bee was lost, and the comb was never full at autumn (at most 93 of 99 cells).
+- The built program in tmux, on screens from 80 by 24 to 250 by 70. In 60 runs of random keys, the screen was the same whether they came singly or in one burst, and after a repaint.
+- Ctrl-Z with `fg` and `bg`, four signals during the question about quitting, a closed terminal, NO_COLOR, and other values of TERM. Also a screen of 1000 by 300, about 200 summers in one run (memory stayed under 3 MB), and replaying a chance summer from the seed on its report.
