@@ -517,6 +517,55 @@ test "f passes over the foragers who were turned down, and waits ten times at mo
   expect row.starts_with("1 Clover ") and row.words().get(3) == "0"
 }
 
+fn rows_of(edit state: App) -> List<Text> { forager_rows(frame_after(edit state, "").text()) }
+
+test "f stops for a forager who looks just like one beside the player, and then passes over both" {
+  var state = state_after("fff2cffffff3cff", seed: 825)
+  expect_errand(edit state, "f", "s".repeat(6), "You meet a forager after 6 turns.")
+  expect rows_of(edit state) == [
+    "1 Heather 50 12 5 × ?",
+    "2 Heather 53 6 6 × ?",
+    "3 Heather 53 12 5 × ?",
+    "5 Heather 53 6 6 × ?",
+  ]
+
+  expect_errand(edit state, "f", "s".repeat(9), "You meet a forager after 9 turns.")
+  expect rows_of(edit state).has("6 Heather 52 0 6 × ?")
+}
+
+test "f stops for a forager who differs from one beside the player only in being untasted" {
+  var state = state_after("f3cf5cff6cfft", seed: 1434)
+  expect_errand(edit state, "f", "sss", "You meet a forager after 3 turns.")
+  expect rows_of(edit state)[..2] == ["1 Bramble 17 8 5 × ?", "3 Bramble 17 8 5 × 1 dance"]
+}
+
+test "f stops for a look-alike on the way back to the floor" {
+  var state = state_after("ff5cf3cf5cf", seed: 2461)
+  expect rows_of(edit state) == ["3 Clover 15 2 6 × ?", "6 Clover 15 3 6 × ?"]
+  expect_errand(edit state, "f", "z", "You meet a forager after 1 turn.")
+  expect rows_of(edit state)
+    == ["1 Clover 15 3 6 × ?", "3 Clover 15 4 6 × ?", "4 Clover 15 4 6 × ?"]
+}
+
+test "f stops for an untasted forager who comes in place of a tasted one with the same marks" {
+  var state = state_after("fff5cffffffffftfttf", seed: 821)
+  expect has_row_for(edit state, "1 Heather 23 24 5 × 7")
+
+  var after_one = state_after("fff5cffffffffftfttfs", seed: 821)
+  expect not has_row_for(edit after_one, "Heather 23")
+
+  expect_errand(edit state, "f", "sss", "You meet a forager after 3 turns.")
+  expect has_row_for(edit state, "2 Heather 23 27 5 × ?")
+}
+
+test "f doesn't stop for a forager who's pushed away and comes back" {
+  var state = state_after("fffff", seed: 0)
+  var away = state_after("fffffssss", seed: 0), back = state_after("fffffssssss", seed: 0)
+  expect has_row_for(edit state, "1 Heather 47 12") and has_row_for(edit back, "1 Heather 47 18")
+  expect not has_row_for(edit away, "Heather")
+  expect_errand(edit state, "f", "s".repeat(10), "Nobody new comes in 10 turns.")
+}
+
 test "the walk doesn't count toward f's ten waits" {
   var state = App { seed: 1, game: game.surrounded(hex.at(5, 3), [:nobody; 6]), page: :hive }
   expect_errand(edit state, "f", "aaaa" + "s".repeat(10), "Nobody new comes in 14 turns.")
