@@ -58,6 +58,17 @@ pub fn Errand.run(self, edit summer: Game) -> Outing {
   // It never waits past a change of mind: nobody had changed hers before its last wait.
   claim if succeeds and self is :keep { are_unmoved((old summer).senses(), result.turns - 1) }
 
+  // Finding never goes on, or says that nobody came, with more foragers beside her than at first.
+  claim before Game.play(current, _) {
+    if self is :find {
+      current.senses().offers().size <= (old summer).senses().offers().size
+    }
+  }
+
+  claim if succeeds and result.ending is :nobody_new {
+    summer.senses().offers().size <= (old summer).senses().offers().size
+  }
+
   // Each action is chosen from what she then senses and remembers.
   claim before Game.play(current, action) {
     action == @next_action(current.senses(), current.memory)

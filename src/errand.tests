@@ -1,7 +1,7 @@
 // These tests compare errands with a player who follows their rules by hand. She shares none of
 // their code, and counts steps by spreading out from the goals.
 import ./bots { Bot }
-import ./game { Neighbor }
+import ./game { Neighbor, Sister }
 import ./senses { Touch }
 
 fn goals_by_hand(task: Errand, known: Memory) -> List<Place> {
@@ -24,10 +24,15 @@ fn step_by_hand(goals: [Place], felt: Senses) -> Direction {
   }
 }
 
-fn was_beside(offer: Offer, start: Senses, turns_since: Int) -> Bool {
-  start.offers().any(((_, before)) => {
-    offer == Offer { ..before, sweetness: offer.sweetness, waited: before.waited + turns_since }
-  })
+// She ticks off each forager against one that she had met, and sees if any is left over.
+fn sees_newcomer(start: Senses, felt: Senses) -> Bool {
+  var met = start.offers().map(((_, offer)) => offer)
+  for (_, offer) in felt.offers() {
+    at = met.find(Offer { ..offer, waited: offer.waited - (felt.now - start.now) }) else return true
+    _ = met.remove(at)
+  }
+
+  false
 }
 
 fn mind_by_hand(waited: Int, sweetness: Int) -> Decision {
@@ -101,7 +106,7 @@ fn by_hand(task: Errand, edit summer: Game) -> Outing {
 
     if felt.now == 720 { return Outing { ending: :cut_short, turns, trail } }
     if goals.is_empty() { return Outing { ending: :out_of_cells, turns, trail } }
-    if task is :find and felt.offers().any(((_, offer)) => not was_beside(offer, start, turns)) {
+    if task is :find and sees_newcomer(start, felt) {
       return Outing { ending: :met_forager, turns, trail }
     }
 
@@ -162,6 +167,18 @@ test "in any crowd, tasted or not, k goes as it does by hand until it's refused"
     expect_as_by_hand(:keep, edit summer)
     if summer.senses().now == pressed_at or pressed_at > 100 { return }
   }
+}
+
+// The floor, and the cells from which the player walks to it.
+const near_floor = hex.places.filter(place => hex.distance(place, comb.door) <= 6)
+
+test "among look-alikes, f goes as it does by hand, however often it's pressed" (
+  at: u8,
+  sisters: [Sister?; 18],
+  waited: game.Wait,
+) {
+  var summer = game.among_sisters(near_floor[at % near_floor.size], sisters, waited)
+  for _ in 0..4 { expect_as_by_hand(:find, edit summer) }
 }
 
 fn kept_alone(sweetness: Sweetness, waited: game.Wait) -> Answer {

@@ -95,6 +95,37 @@ pub fn surrounded(here: Place, neighbors: [Neighbor; 6]) -> Game {
   staged(50, here, bees)
 }
 
+// Foragers who flew together, and so differ in one mark at most.
+pub type Mark = same | flower | trip | drops | landing
+pub data Sister { differs_in: Mark, is_sweet: Bool, is_tasted: Bool }
+
+fn Sister.bee(self, waited: Wait) -> Bee {
+  arrival = Arrival {
+    landed_at: 60 - waited - Int(@differs_in is :landing),
+    trip_turns: 25 + Int(@differs_in is :trip),
+    is_tasted: @is_tasted,
+  }
+
+  load = Load {
+    flower: if @differs_in is :flower { :linden } else { :clover },
+    sweetness: if @is_sweet { 9 } else { 1 },
+    drops: if @differs_in is :drops { 6 } else { 5 },
+  }
+
+  Bee { role: :waiting(arrival), load }
+}
+
+// A game at turn 60, with these foragers on the cells nearest to the player, in that order.
+pub fn among_sisters(here: Place, sisters: [Sister?], waited: Wait) -> Game {
+  cells = hex.places.sorted_by(place => hex.distance(here, place))
+  var bees = List<(Place, Bee)>()
+  for at, sister in sisters {
+    if sister is some(forager) { bees.push((cells[at + 1], forager.bee(waited))) }
+  }
+
+  staged(60, here, bees)
+}
+
 // The player keeps her memory and her surroundings. The rest of the hive, and the fields, are
 // `far`'s.
 pub fn spliced(near: Game, far: Game) -> Game {
