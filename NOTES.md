@@ -17,6 +17,7 @@
 11. An errand goes only by what I sense and remember. Nothing farther off changes a step, or where it stops.
 12. An errand always ends, and never tastes or unloads for me.
 13. `k` never waits past the turn at which a forager that it watches changes her mind.
+14. `f` never goes on after a step or wait that leaves more foragers waiting beside me than when I pressed it.
 
 ## Other rules
 - Time passes only when the player acts.
@@ -39,9 +40,10 @@
 - The colony eats a drop every 8 turns, from the cell closest to the brood. An empty comb does it no harm before autumn.
 - Walking into a bee trades places with her, and takes two turns. Nobody pushes the player. Other bees push past each other, and each still acts once a turn.
 - The goals of `c` are the cells, off the floor and the brood, that the player doesn't remember as holding nectar, felt or not. She stores if she stands on one, and otherwise steps and judges afresh. She doesn't stop for foragers. If the goals run out, she stops and keeps her load.
-- The goal of `f` is the cell where she starts each summer, and there she waits. It ends after the first step or wait that leaves a new forager waiting beside her, or else after its tenth wait. A forager is new unless one with the same flower, trip, drops and landing turn was waiting beside her when the key was pressed.
+- The goal of `f` is the cell where she starts each summer, and there she waits. It ends after the first step or wait that leaves more foragers of some look waiting beside her than when the key was pressed, or else after its tenth wait.
+- Two foragers look alike if they have the same flower, trip, drops and landing turn, and are both untasted or were both tasted as equally sweet. Their sides don't matter.
 - `k` waits where the player stands, laden or not. It watches the foragers who are waiting beside her when the key is pressed, except those who she can tell would already give up. It ends after the first wait at which one of them is gone, or would do something else than when the key was pressed. If there are several, it tells of the one whose number was then the lowest. One who is gone is told of as gone, whatever she would do.
-- `k` knows a forager as `f` does, on any side. If several share those marks, it also goes by what was tasted of them, and one is gone once fewer like her are beside the player.
+- `k` also knows a forager by her look. She's gone once fewer of that look are beside the player than when the key was pressed.
 - `k` takes an untasted load to be of any sweetness. So it watches that forager unless she has waited over 28 turns, and stops when her wait reaches 9 to 17, or an odd number up to 29. It then says "The clover forager may have changed her mind, after 5 turns.", unless another is gone or has surely changed hers.
 - Each step of an errand goes to the side that's fewest steps from any goal. Among ties, it takes a side with no bee, and then the lowest number.
 - `c` is refused with no load, or else with no goal, `f` with a load, and `k` with nobody to watch. That costs nothing. None of these keys does anything on the help, the report or the question about quitting.

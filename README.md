@@ -22,7 +22,8 @@ A game for a terminal of at least 80 by 24. In a dark hive, you unload returning
 
 `c`, `f` and `k` are errands. They cost every turn that they would by hand, and the cells that you stood on have blue walls until time next passes.
 - `c` makes for the nearest cell, off the dance floor and the brood, that you don't remember as holding nectar, and judges afresh after each step. It doesn't stop for foragers. If you know of no such cell, you stop and keep your load.
-- `f` walks to the cell where you started the summer, and waits there. It stops as soon as a new forager waits beside you, or after ten waits. Those who were beside you when you pressed it aren't new, so you can turn one down and press `f` again. It's refused if you have a load.
+- `f` walks to the cell where you started the summer, and waits there. It stops as soon as a new forager waits beside you, or after ten waits. Those who were beside you when you pressed it aren't new, even if they're pushed away and come back, so you can turn one down and press `f` again. It's refused if you have a load.
+  - Foragers look alike if they have the same flower, trip, drops and wait, and are both untasted or were tasted as equally sweet. `f` counts them, and stops when more of some look are beside you than when you pressed it. So it doesn't stop for one who arrives in place of a look-alike who has left, since you can't tell them apart.
 - `k` waits where you stand, with or without a load. It watches the foragers who are beside you when you press it, except those who would already give up, and stops as soon as one is gone or would do something else if unloaded. So you can take a load without starting a dance. Those who come later don't stop it, and it's refused with nobody to watch. Taste first: `k` knows no more than you do, so it stops whenever an untasted forager may have changed her mind.
 
 For a first load in summer 1, press Enter, then `ssssst3dddd`, and then Space. Or with errands, press Enter, and then `f3c`.
@@ -52,6 +53,7 @@ For a first load in summer 1, press Enter, then `ssssst3dddd`, and then Space. O
 **Errands**
 - An errand always ends, and counts all its turns. A refused one changes nothing in the hive or in your memory.
 - It plays its actions one at a time, as your keys do. `c` only walks and stores, `f` only walks and waits, and `k` only waits. So none tastes or unloads for you.
+- `f` never goes on, or says that nobody new came, after a step or wait that leaves more foragers waiting beside you than when you pressed it.
 - `k` never waits past the turn at which a forager who was beside you when you pressed it changes her mind. If she's untasted, that holds whatever her sweetness.
 - Each action is chosen from what you then sense and remember, and nothing else.
 - Each step takes you closer to a goal, which is a cell that the errand is then making for. You step to the side that's fewest steps from any goal. Ties go to a side with no bee, and then to the lowest number.
@@ -65,7 +67,8 @@ For a first load in summer 1, press Enter, then `ssssst3dddd`, and then Space. O
 ## What's only tested
 - The screen. At each move of one whole summer, it's the same when the fields and everything beyond your touch are swapped for another summer's. It draws cells as you last touched them, and only the bees beside you.
 - That the comb, the table and the keys all number a forager by her side, whoever else is around you.
-- Which cells are an errand's goals, when it's refused, where it stops, and that the hive never refuses one of its actions. Errands are compared with a player who follows their rules by hand, from her senses and memory alone: at each move of one whole summer, in drawn crowds, and on drawn combs that she misremembers. Both have to leave the same hive and the same memory.
+- Which cells are an errand's goals, when it's refused, where it stops, and that the hive never refuses one of its actions. Errands are compared with a player who follows their rules by hand, from her senses and memory alone: at each move of one whole summer, in drawn crowds, among drawn look-alikes, and on drawn combs that she misremembers. Both have to leave the same hive and the same memory.
+- Which foragers look alike, that `f` stops for a newcomer who only takes the place of one with another look, and that it stops no sooner than its rules say.
 - That `k` stops when a forager is gone, that it stops no sooner than its rules say, and whom it tells of. Also that an untasted forager's sweetness changes neither where it stops nor what it says.
 - An errand's message and its trail.
 - The other keys, the geometry, the fields, when scouts set out and meals are eaten, what you remember of a cell, and which trip you recall as a field's latest.

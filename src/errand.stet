@@ -152,14 +152,45 @@ fn Errand.ending(
   }
 }
 
+// Somebody is new if more foragers have some look than did at the start.
 fn has_new_forager(start: Senses, felt: Senses) -> Bool {
-  met = start.offers().map(((_, offer)) => marks_of(offer, start.now))
-  felt.offers().any(((_, offer)) => not met.has(marks_of(offer, felt.now)))
+  claim if felt.offers().size > start.offers().size { result }
+
+  proof some_look_is_commoner(looks_in(start), looks_in(felt))
+  looks_in(felt).any(look => count_alike(look, felt) > count_alike(look, start))
 }
 
-// Bees have no names, so a forager is known by her flower, trip, drops and landing turn.
-fn marks_of(offer: Offer, now: Turn) -> (Flower, Int, Drops, Int) {
-  (offer.flower, offer.trip_turns, offer.drops, now - offer.waited)
+// Bees have no names, so this is all that tells one waiting forager from another. Those who flew
+// together can share a look, so looks have to be counted.
+data Look { flower: Flower, trip_turns: Int, drops: Drops, landed_at: Int, sweetness: Sweetness? }
+
+fn look_of(offer: Offer, now: Turn) -> Look {
+  Look {
+    flower: offer.flower,
+    trip_turns: offer.trip_turns,
+    drops: offer.drops,
+    landed_at: now - offer.waited,
+    sweetness: offer.sweetness,
+  }
+}
+
+fn looks_in(felt: Senses) -> List<Look> {
+  felt.offers().map(((_, offer)) => look_of(offer, felt.now))
+}
+
+fn count_alike(look: Look, felt: Senses) -> Int { looks_in(felt).count(other => other == look) }
+
+// A longer list has more of some look. The proof strikes out matching pairs, one at a time.
+proof fn some_look_is_commoner(fewer: [Look], more: [Look]) {
+  claim if more.size > fewer.size {
+    any look in more {
+      more.count(other => other == look) > fewer.count(other => other == look)
+    }
+  }
+
+  if more.last() is some(last) and fewer.find(last) is some(at) {
+    some_look_is_commoner(fewer[..at] + fewer[at + 1..], more[..more.size - 1])
+  }
 }
 
 // The foragers who may yet change their minds, lowest number first.
@@ -220,7 +251,8 @@ fn change_in(offer: Offer, start: Senses, felt: Senses) -> Change? {
       and decision != mind_after(offer.waited, tasted)
   }
 
-  if count_alike(offer, start.now, felt) < count_alike(offer, start.now, start) { return :gone }
+  look = look_of(offer, start.now)
+  if count_alike(look, felt) < count_alike(look, start) { return :gone }
 
   // An untasted load may have any sweetness, since going by the true one would give it away.
   waited = offer.waited + felt.now - start.now
@@ -228,13 +260,6 @@ fn change_in(offer: Offer, start: Senses, felt: Senses) -> Change? {
     guess => offer.may_be(guess) and decide(waited, guess) != decide(offer.waited, guess)
   )
   if offer.sweetness is none { :may_have_changed } else { :would_now(decide(waited, sweetness)) }
-}
-
-// Foragers who flew together can have the same marks, and then only a taste may tell them apart.
-fn count_alike(offer: Offer, met_at: Turn, felt: Senses) -> Int {
-  felt.offers().count(((_, other)) => {
-    marks_of(other, felt.now) == marks_of(offer, met_at) and other.sweetness == offer.sweetness
-  })
 }
 
 fn Errand.is_goal(self, place: Place, known: Memory) -> Bool {

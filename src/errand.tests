@@ -219,18 +219,47 @@ fn beside(offer: Offer, side: Int, now: Turn) -> Senses {
   }
 }
 
-test "a forager is known by her flower, trip, drops and landing turn, wherever she stands" {
+test "a forager is known by her flower, trip, drops, landing turn and taste, wherever she stands" {
   met = Offer { flower: :clover, drops: 5, sweetness: none, trip_turns: 25, waited: 4 }
   same = Offer { ..met, waited: 7 }
   (offer, is_new) = each(
     (same, false),
-    (Offer { ..same, sweetness: 3 }, false),
+    (Offer { ..same, sweetness: 3 }, true),
     (Offer { ..same, flower: :linden }, true),
     (Offer { ..same, trip_turns: 26 }, true),
     (Offer { ..same, drops: 6 }, true),
     (Offer { ..same, waited: 4 }, true),
   )
   expect has_new_forager(beside(met, 1, now: 50), beside(offer, each(1, 6), now: 53)) == is_new
+}
+
+// These foragers wait on the player's first sides, at turn 50.
+fn crowd(offers: [Offer]) -> Senses {
+  here = comb.starting_cell
+  touches = List.filled_by(offers.size, at => Touch {
+    place: hex.neighbors(here)[at],
+    stored: none,
+    bee: :waiting(offers[at]),
+  })
+
+  Senses {
+    now: 50,
+    carried: none,
+    underfoot: Touch { place: here, stored: none, bee: :player },
+    beside: touches,
+  }
+}
+
+test "somebody is new only if more foragers have some look than before" {
+  plain = Offer { flower: :clover, drops: 5, sweetness: none, trip_turns: 25, waited: 4 }
+  (sweet, thin) = (Offer { ..plain, sweetness: 9 }, Offer { ..plain, sweetness: 1 })
+  expect has_new_forager(crowd([plain]), crowd([plain, plain]))
+  expect has_new_forager(crowd([plain, plain]), crowd([plain, plain, plain]))
+  expect has_new_forager(crowd([plain, sweet]), crowd([plain, plain]))
+  expect has_new_forager(crowd([sweet, thin]), crowd([sweet, sweet]))
+  expect not has_new_forager(crowd([plain, sweet]), crowd([sweet, plain]))
+  expect not has_new_forager(crowd([plain, plain]), crowd([plain]))
+  expect not has_new_forager(crowd([plain]), crowd([]))
 }
 
 test "k knows a forager by the same marks, wherever she stands" {
