@@ -2,6 +2,7 @@
 
 ## Open questions
 - What should `k` do about a forager who hasn't been tasted? Its ticket has it stop at the very turn that she changes her mind. But that turn gives away her sweetness, which the player hasn't sensed, and so breaks rule 11. For now `k` stops at the first turn at which she could have changed it, which keeps rules 11 and 13. It could instead ignore her, or be refused until she's tasted.
+- Is rule 15 what was meant? Its ticket says "never", with no condition. But when another receiver unloads an untasted forager, her sweetness can decide whether she goes back or rests (rule 2), and so who comes beside the player next. `f` stops for whoever does come.
 
 ## Rules that must always hold
 1. Every drop brought home is in a bee, in a cell or recorded as eaten.
@@ -18,6 +19,7 @@
 12. An errand always ends, and never tastes or unloads for me.
 13. `k` never waits past the turn at which a forager that it watches changes her mind.
 14. `f` never goes on after a step or wait that leaves more foragers waiting beside me than when I pressed it.
+15. An untasted load's sweetness never changes where `f` stops, so long as what I sense is the same.
 
 ## Other rules
 - Time passes only when the player acts.

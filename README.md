@@ -68,7 +68,7 @@ For a first load in summer 1, press Enter, then `ssssst3dddd`, and then Space. O
 - The screen. At each move of one whole summer, it's the same when the fields and everything beyond your touch are swapped for another summer's. It draws cells as you last touched them, and only the bees beside you.
 - That the comb, the table and the keys all number a forager by her side, whoever else is around you.
 - Which cells are an errand's goals, when it's refused, where it stops, and that the hive never refuses one of its actions. Errands are compared with a player who follows their rules by hand, from her senses and memory alone: at each move of one whole summer, in drawn crowds, among drawn look-alikes, and on drawn combs that she misremembers. Both have to leave the same hive and the same memory.
-- Which foragers look alike, that `f` stops for a newcomer who only takes the place of one with another look, and that it stops no sooner than its rules say.
+- Which foragers look alike, that `f` stops for a newcomer who only takes the place of one with another look, and that it stops no sooner than its rules say. Also that an untasted load's sweetness doesn't change where it stops. That's with no other receiver about, since a forager whom one unloads acts on her sweetness, which can change who comes beside you.
 - That `k` stops when a forager is gone, that it stops no sooner than its rules say, and whom it tells of. Also that an untasted forager's sweetness changes neither where it stops nor what it says.
 - An errand's message and its trail.
 - The other keys, the geometry, the fields, when scouts set out and meals are eaten, what you remember of a cell, and which trip you recall as a field's latest.

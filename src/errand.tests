@@ -181,6 +181,26 @@ test "among look-alikes, f goes as it does by hand, however often it's pressed" 
   for _ in 0..4 { expect_as_by_hand(:find, edit summer) }
 }
 
+// No other receiver is here. A forager whom one unloads acts on her load's sweetness, and the
+// player may then sense something else.
+test "among look-alikes, no untasted load's sweetness changes where f stops" (
+  at: u8,
+  sisters: [Sister?; 18],
+  is_sweet: [Bool; 18],
+  waited: game.Wait,
+) {
+  others = List.filled_by(sisters.size, nth => sisters[nth].map(sister => {
+    if sister.is_tasted { sister } else { Sister { ..sister, is_sweet: is_sweet[nth] } }
+  }))
+
+  here = near_floor[at % near_floor.size]
+  var summer = game.among_sisters(here, sisters, waited)
+  var twin = game.among_sisters(here, others, waited)
+  for _ in 0..4 {
+    expect Errand.find.run(edit summer) == Errand.find.run(edit twin)
+  }
+}
+
 fn kept_alone(sweetness: Sweetness, waited: game.Wait) -> Answer {
   var neighbors = [Neighbor.nobody; 6]
   neighbors[0] = :waiting(Load { flower: :clover, sweetness, drops: 5 }, waited)
