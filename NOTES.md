@@ -1,7 +1,6 @@
 # Notes
 
 ## Open questions
-- What should `k` do about a forager who hasn't been tasted? Its ticket has it stop at the very turn that she changes her mind. But that turn gives away her sweetness, which the player hasn't sensed, and so breaks rule 11. For now `k` stops at the first turn at which she could have changed it, which keeps rules 11 and 13. It could instead ignore her, or be refused until she's tasted.
 - Is rule 15 what was meant? Its ticket says "never", with no condition. But when another receiver unloads an untasted forager, her sweetness can decide whether she goes back or rests (rule 2), and so who comes beside the player next. `f` stops for whoever does come.
 
 ## Rules that must always hold
@@ -46,7 +45,7 @@
 - Two foragers look alike if they have the same flower, trip, drops and landing turn, and are both untasted or were both tasted as equally sweet. Their sides don't matter.
 - `k` waits where the player stands, laden or not. It watches the foragers who are waiting beside her when the key is pressed, except those who she can tell would already give up. It ends after the first wait at which one of them is gone, or would do something else than when the key was pressed. If there are several, it tells of the one whose number was then the lowest. One who is gone is told of as gone, whatever she would do.
 - `k` also knows a forager by her look. She's gone once fewer of that look are beside the player than when the key was pressed.
-- `k` takes an untasted load to be of any sweetness. So it watches that forager unless she has waited over 28 turns, and stops when her wait reaches 9 to 17, or an odd number up to 29. It then says "The clover forager may have changed her mind, after 5 turns.", unless another is gone or has surely changed hers.
+- `k` takes an untasted load to be of any sweetness. So it watches that forager unless she has waited over 28 turns, and stops when her wait reaches 9 to 17, or an odd number up to 29, even if that's at every turn. It then says "The clover forager may have changed her mind, after 5 turns.", unless another is gone or has surely changed hers.
 - Each step of an errand goes to the side that's fewest steps from any goal. Among ties, it takes a side with no bee, and then the lowest number.
 - `c` is refused with no load, or else with no goal, `f` with a load, and `k` with nobody to watch. That costs nothing. None of these keys does anything on the help, the report or the question about quitting.
 - An errand's end shows at once, and its message counts all its turns. Autumn stops it where it is, and a load that isn't stored isn't honey.

@@ -4,8 +4,8 @@
 No bug found.
 
 ### For the owner to decide
-Both follow NOTES.md. The keys come after Enter.
-1. **`k` saves few keys if a forager is untasted.** The ticket has it stop when she changes her mind, but it stops whenever she might have. In summer 1, after `s`, the first `k` takes 9 turns, and each of the next eleven takes 1 and says "may have changed her mind". Tasting first doesn't always help, since a forager can land during the taste: `stk` stops that way too. This is the open question in NOTES.md.
+The owner has since decided both: `k` stays as it is, and `f` counts twins. The keys come after Enter.
+1. **`k` saves few keys if a forager is untasted.** The ticket has it stop when she changes her mind, but it stops whenever she might have. In summer 1, after `s`, the first `k` takes 9 turns, and each of the next eleven takes 1 and says "may have changed her mind". Tasting first doesn't always help, since a forager can land during the taste: `stk` stops that way too.
 2. **`f` overlooks a forager who looks just like one beside you.** In summer 825, after `fff2cffffff3cff`, three foragers are beside you. `f` then says "Nobody new comes in 10 turns.", though a fourth came at the sixth wait and is in the table. She has the same flower, trip, drops and landing turn as the one on side 5, so by the errands' ticket she isn't new. The lost turns can cost a dance. It happened in 8 of about 22,000 presses of `f` on the starting cell. `k` counts such twins, and `f` could too.
 
 ### What was tried

@@ -680,6 +680,12 @@ test "k stops as soon as an untasted forager may have changed her mind" {
   expect_kept(edit state, 1, "The clover forager may have changed her mind, after 1 turn.")
 }
 
+test "k stops for untasted foragers even if that's at every turn" {
+  var state = state_after("s")
+  expect_kept(edit state, 9, "The bramble forager may have changed her mind, after 9 turns.")
+  expect_kept(edit state, 1, "The clover forager may have changed her mind, after 1 turn.")
+}
+
 test "k tells of a sure change ahead of one that may be" {
   var state = state_after("st" + "s".repeat(14))
   expect forager_rows(frame_after(edit state, "").text())[..2]
