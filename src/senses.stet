@@ -109,6 +109,8 @@ pub spec fn Senses.has_offer_from(self, flower: Flower) -> Bool {
 
 // The foragers who wait beside the player, in reading order.
 pub fn Senses.offers(self) -> List<(Place, Offer)> {
+  claim result.size == @beside.count(touch => touch.bee is some(:waiting(_)))
+
   @beside.filter_map(touch => if touch.bee is some(:waiting(offer)) {
     (touch.place, offer)
   } else {
