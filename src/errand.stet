@@ -1,14 +1,15 @@
 // Errands, which play several of the player's actions for one key. Every choice in one is made by a
 // function that's given only what she senses and remembers.
 import ./comb
-import ./forager { Decision, decide }
+import ./errands/looks { has_new_forager }
+import ./errands/minds { Change, are_unmoved, first_change, watched }
 import ./game { Game }
 import ./hex { Direction, Place }
 import ./hive { Action, Deed, Hive, Refusal }
 import ./memory { Memory }
-import ./nectar { Drops, Flower, Load, Sweetness, sweetnesses }
-import ./season { Turn, autumn }
-import ./senses { Offer, Senses }
+import ./nectar { Flower, Load }
+import ./season { autumn }
+import ./senses { Senses }
 
 // How many times the player waits for a forager before she stops.
 pub const max_waits = 10
@@ -22,9 +23,6 @@ pub type Ending =
   | nobody_new
   | saw(Flower, Change)
   | cut_short
-
-// What became of a forager whom the player kept waiting.
-pub type Change = gone | would_now(Decision) | may_have_changed
 
 // What came of an errand. The trail is the cells that the player stood on, from first to last.
 pub data Outing { ending: Ending, turns: Int, trail: List<Place> }
@@ -150,116 +148,6 @@ fn Errand.ending(
       :saw(flower, change)
     }
   }
-}
-
-// Somebody is new if more foragers have some look than did at the start.
-fn has_new_forager(start: Senses, felt: Senses) -> Bool {
-  claim if felt.offers().size > start.offers().size { result }
-
-  proof some_look_is_commoner(looks_in(start), looks_in(felt))
-  looks_in(felt).any(look => count_alike(look, felt) > count_alike(look, start))
-}
-
-// Bees have no names, so this is all that tells one waiting forager from another. Those who flew
-// together can share a look, so looks have to be counted.
-data Look { flower: Flower, trip_turns: Int, drops: Drops, landed_at: Int, sweetness: Sweetness? }
-
-fn look_of(offer: Offer, now: Turn) -> Look {
-  Look {
-    flower: offer.flower,
-    trip_turns: offer.trip_turns,
-    drops: offer.drops,
-    landed_at: now - offer.waited,
-    sweetness: offer.sweetness,
-  }
-}
-
-fn looks_in(felt: Senses) -> List<Look> {
-  felt.offers().map(((_, offer)) => look_of(offer, felt.now))
-}
-
-fn count_alike(look: Look, felt: Senses) -> Int { looks_in(felt).count(other => other == look) }
-
-// A longer list has more of some look. The proof strikes out matching pairs, one at a time.
-proof fn some_look_is_commoner(fewer: [Look], more: [Look]) {
-  claim if more.size > fewer.size {
-    any look in more {
-      more.count(other => other == look) > fewer.count(other => other == look)
-    }
-  }
-
-  if more.last() is some(last) and fewer.find(last) is some(at) {
-    some_look_is_commoner(fewer[..at] + fewer[at + 1..], more[..more.size - 1])
-  }
-}
-
-// The foragers who may yet change their minds, lowest number first.
-fn watched(start: Senses) -> List<Offer> {
-  claim every touch in start.beside {
-    if touch.bee is some(:waiting(offer)) {
-      result.has(offer) or every turns: Int {
-        if turns >= 0 { is_unmoved(offer, turns) }
-      }
-    }
-  }
-
-  start.offers().map(((_, offer)) => offer).filter(offer => {
-    sweetnesses.any(
-      sweetness => offer.may_be(sweetness) and decide(offer.waited, sweetness) != :give_up
-    )
-  })
-}
-
-// After that many more turns, each forager beside the player would do as she would now.
-spec fn are_unmoved(start: Senses, turns: Int) -> Bool {
-  every touch in start.beside {
-    if touch.bee is some(:waiting(offer)) { is_unmoved(offer, turns) }
-  }
-}
-
-// That's so for her load's sweetness, or for any if it's untasted.
-spec fn is_unmoved(offer: Offer, turns: Int) -> Bool {
-  every sweetness: Sweetness {
-    if (offer.sweetness else sweetness) == sweetness {
-      mind_after(offer.waited + turns, sweetness) == mind_after(offer.waited, sweetness)
-    }
-  }
-}
-
-// This is what `decide` is proved to give, but for a wait of any size.
-spec fn mind_after(wait: Int, sweetness: Sweetness) -> Decision {
-  if wait <= 7 + sweetness { return :dance }
-  if wait > 10 + 2 * sweetness { :give_up } else { :go_back }
-}
-
-// What's certain is told ahead of what may be.
-fn first_change(start: Senses, felt: Senses) -> (Flower, Change)? {
-  claim if result is none and start.now <= felt.now { are_unmoved(start, felt.now - start.now) }
-
-  changes = watched(start).filter_map(offer => (offer.flower, try change_in(offer, start, felt)))
-  changes.first_where(((_, change)) => change != :may_have_changed) else changes.first()
-}
-
-// The offer is as it was at the start.
-fn change_in(offer: Offer, start: Senses, felt: Senses) -> Change? {
-  claim if result is none { is_unmoved(offer, felt.now - start.now) }
-
-  // A change of mind is told only of a tasted forager, and is then true.
-  claim if result is some(:would_now(decision)) {
-    offer.sweetness is some(tasted)
-      and decision == mind_after(offer.waited + felt.now - start.now, tasted)
-      and decision != mind_after(offer.waited, tasted)
-  }
-
-  look = look_of(offer, start.now)
-  if count_alike(look, felt) < count_alike(look, start) { return :gone }
-
-  // An untasted load may have any sweetness, since going by the true one would give it away.
-  waited = offer.waited + felt.now - start.now
-  sweetness = try sweetnesses.first_where(
-    guess => offer.may_be(guess) and decide(waited, guess) != decide(offer.waited, guess)
-  )
-  if offer.sweetness is none { :may_have_changed } else { :would_now(decide(waited, sweetness)) }
 }
 
 fn Errand.is_goal(self, place: Place, known: Memory) -> Bool {

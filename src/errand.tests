@@ -1,8 +1,11 @@
 // These tests compare errands with a player who follows their rules by hand. She shares none of
 // their code, and counts steps by spreading out from the goals.
 import ./bots { Bot }
+import ./forager { Decision }
 import ./game { Neighbor, Sister }
-import ./senses { Touch }
+import ./nectar { Sweetness }
+import ./season { Turn }
+import ./senses { Offer, Touch }
 
 fn goals_by_hand(task: Errand, known: Memory) -> List<Place> {
   if task is :find { return [Game.new(1).senses().underfoot.place] }

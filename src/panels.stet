@@ -3,7 +3,8 @@ import extra/term_ui as ui
 import extra/tui { Run, Style }
 import ./app { News }
 import ./comb
-import ./errand { Change, Outing }
+import ./errand { Outing }
+import ./errands/minds { Change }
 import ./forager { Decision }
 import ./game { honey_needed }
 import ./memory { Memory, Taste }
