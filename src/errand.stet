@@ -3,8 +3,9 @@
 import ./comb
 import ./errands/looks { has_new_forager }
 import ./errands/minds { Change, are_unmoved, first_change, watched }
+import ./errands/route
 import ./game { Game }
-import ./hex { Direction, Place }
+import ./hex { Place }
 import ./hive { Action, Deed, Hive, Refusal }
 import ./memory { Memory }
 import ./nectar { Flower, Load }
@@ -116,10 +117,12 @@ fn Errand.refusal(self, felt: Senses, known: Memory) -> Refusal? {
 
 fn Errand.next_action(self, felt: Senses, known: Memory) -> Action {
   claim if result is :walk(side) {
-    not @is_goal(felt.underfoot.place, known) and side == @best_side(felt, known)
+    not @is_goal(felt.underfoot.place, known) and side == route.best_side(felt, @goals(known))
   }
 
-  if not @is_goal(felt.underfoot.place, known) { return :walk(@best_side(felt, known)) }
+  if not @is_goal(felt.underfoot.place, known) {
+    return :walk(route.best_side(felt, @goals(known)))
+  }
 
   match self {
     :carry => :store
@@ -160,50 +163,6 @@ fn Errand.is_goal(self, place: Place, known: Memory) -> Bool {
 
 fn Errand.has_goal(self, known: Memory) -> Bool { hex.places.any(place => @is_goal(place, known)) }
 
-fn Errand.steps_to_goal(self, from: Place, known: Memory) -> Int {
-  claim any place: Place {
-    @is_goal(place, known) and hex.distance(from, place) == result
-  }
-
-  claim every place: Place {
-    if @is_goal(place, known) { result <= hex.distance(from, place) }
-  }
-
-  goal = hex.nearest(from, place => @is_goal(place, known))
-    else panic("an errand ends once it has no goal")
-  hex.distance(from, goal)
-}
-
-// The side that's fewest steps from any goal. Ties go to one with no bee, and then the lowest
-// number.
-fn Errand.best_side(self, felt: Senses, known: Memory) -> Direction {
-  claim hex.step(felt.underfoot.place, result) is some(chosen) and every side: Direction {
-    if hex.step(felt.underfoot.place, side) is some(other) {
-      (@steps_to_goal(chosen, known), has_bee(felt, chosen), Int(result))
-        <= (@steps_to_goal(other, known), has_bee(felt, other), Int(side))
-    }
-  }
-
-  // She never wanders: each step leaves her closer to a goal than she was.
-  claim if not @is_goal(felt.underfoot.place, known) {
-    hex.step(felt.underfoot.place, result) is some(chosen)
-      and @steps_to_goal(chosen, known) < @steps_to_goal(felt.underfoot.place, known)
-  }
-
-  prove every goal: Place { hex.has_step_toward(felt.underfoot.place, goal) } by {
-    hex.some_side_is_closer(felt.underfoot.place, goal)
-  }
-
-  ranks = Direction.all.filter_map(side => {
-    next = try hex.step(felt.underfoot.place, side)
-    is_crowded = felt.beside.any(touch => touch.place == next and touch.bee is not none)
-    (side, (@steps_to_goal(next, known), is_crowded, Int(side)))
-  })
-
-  (side, _) = ranks.min_by(((_, rank)) => rank) else panic("every cell has a neighbor")
-  side
-}
-
-spec fn has_bee(felt: Senses, place: Place) -> Bool {
-  any touch in felt.beside { touch.place == place and touch.bee is not none }
+fn Errand.goals(self, known: Memory) -> List<Place> {
+  hex.places.filter(place => @is_goal(place, known))
 }

@@ -3,6 +3,7 @@
 import ./bots { Bot }
 import ./forager { Decision }
 import ./game { Neighbor, Sister }
+import ./hex { Direction }
 import ./nectar { Sweetness }
 import ./season { Turn }
 import ./senses { Offer, Touch }
