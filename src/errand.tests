@@ -1,6 +1,9 @@
 // These tests compare errands with a player who follows their rules by hand. She shares none of
 // their code, and counts steps by spreading out from the goals.
 import ./bots { Bot }
+import ./comb
+import ./errands/looks { has_new_forager }
+import ./errands/minds { first_change }
 import ./forager { Decision }
 import ./game { Neighbor, Sister }
 import ./hex { Direction }

@@ -1,6 +1,6 @@
 // The pages that explain the game.
 import extra/term_ui as ui
-import ./errand { max_waits }
+import ./errands/find { max_waits }
 import ./game { honey_needed }
 import ./palette
 import ./panels { line, run }

@@ -36,9 +36,7 @@ fn steps_to_goal(from: Place, goals: [Place]) -> Int {
   claim any goal in goals { hex.distance(from, goal) == result }
   claim every goal in goals { result <= hex.distance(from, goal) }
 
-  nearest =
-    goals.min_by(goal => hex.distance(from, goal)) else panic("an errand ends once it has no goal")
-  hex.distance(from, nearest)
+  goals.map(goal => hex.distance(from, goal)).min() else panic("an errand ends once it has no goal")
 }
 
 spec fn has_bee(felt: Senses, place: Place) -> Bool {
