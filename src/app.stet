@@ -2,10 +2,10 @@
 import ./errand { Errand, Outing }
 import ./game { Game }
 import ./hex { Place }
-import ./hive { Action, Deed, Refusal }
+import ./hive { Action, Deed }
 import ./season { autumn }
 
-pub type News = opening | done(Deed) | ran(Outing) | refused(Refusal)
+pub type News = opening | done(Deed) | refused(hive.Refusal) | ran(Outing) | not_run(errand.Refusal)
 
 pub type Page = help | errand_help | hive
 
@@ -24,17 +24,23 @@ pub fn App.start_next_summer(edit self) { self = App { ..App.new(@seed +% 1), pa
 
 pub fn App.is_under_way(self) -> Bool { 0 < @game.senses().now < autumn }
 
+// A refusal takes no time, so it leaves the trail.
 pub fn App.play(edit self, action: Action) {
-  deed = @game.play(action) catch refusal { return @refuse(refusal) }
+  deed = @game.play(action) catch refusal {
+    @news = :refused(refusal)
+    return
+  }
+
   @news = :done(deed)
   @trail = []
 }
 
 pub fn App.run(edit self, task: Errand) {
-  outing = task.run(edit @game) catch refusal { return @refuse(refusal) }
+  outing = task.run(edit @game) catch refusal {
+    @news = :not_run(refusal)
+    return
+  }
+
   @news = :ran(outing)
   @trail = outing.trail
 }
-
-// No time has passed, so the trail stays.
-fn App.refuse(edit self, refusal: Refusal) { @news = :refused(refusal) }

@@ -7,13 +7,24 @@ import ./errands/keep
 import ./errands/minds { Change }
 import ./game { Game }
 import ./hex { Place }
-import ./hive { Hive, Refusal }
+import ./hive { Hive }
 import ./memory { Memory }
 import ./nectar { Flower, Load }
 import ./season { autumn }
 import ./senses { Senses }
 
 pub type Errand = carry | find | keep
+
+// Why an errand doesn't start. The hive would refuse some of them by hand too.
+pub type Refusal = as_by_hand(hive.Refusal) | no_known_cell | nobody_to_watch
+
+pub fn Refusal.message(self) -> Str {
+  match self {
+    :as_by_hand(reason) => reason.message
+    :no_known_cell => "You know of no empty cell."
+    :nobody_to_watch => "Nobody beside you will change her mind."
+  }
+}
 
 pub type Ending =
   | stored(Load)
@@ -66,7 +77,7 @@ pub fn Errand.run(self, edit summer: Game) -> Outing {
 }
 
 fn Errand.refusal(self, felt: Senses, known: Memory) -> Refusal? {
-  if felt.now == autumn { return :season_over }
+  if felt.now == autumn { return :as_by_hand(:season_over) }
 
   match self {
     :carry => carry.refusal(felt, known)

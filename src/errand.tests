@@ -95,10 +95,10 @@ fn keep_by_hand(edit summer: Game) -> Outing {
 
 fn by_hand(task: Errand, edit summer: Game) -> Outing {
   start = summer.senses()
-  if start.now == 720 { fail Refusal.season_over }
+  if start.now == 720 { fail Refusal.as_by_hand(:season_over) }
   if task is :keep { return keep_by_hand(edit summer) }
-  if task is :find and start.carried is not none { fail Refusal.already_laden }
-  if task is :carry and start.carried is none { fail Refusal.not_laden }
+  if task is :find and start.carried is not none { fail Refusal.as_by_hand(:already_laden) }
+  if task is :carry and start.carried is none { fail Refusal.as_by_hand(:not_laden) }
   if goals_by_hand(task, summer.memory).is_empty() { fail Refusal.no_known_cell }
 
   var trail = List<Place>(), waits = 0
@@ -135,7 +135,7 @@ type Answer = ran(Outing) | refused(Refusal)
 fn expect_as_by_hand(task: Errand, edit summer: Game) {
   var twin = copy summer
   answer = Answer.ran(task.run(edit summer)) catch refusal { :refused(refusal) }
-  expected = Answer.ran(by_hand(task, edit twin)) catch refusal { :refused(refusal) }
+  expected = Answer.ran(by_hand(task, edit twin)) catch Refusal(reason) { :refused(reason) }
   expect answer == expected
   expect game.are_alike(summer, twin)
 }

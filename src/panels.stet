@@ -63,6 +63,7 @@ pub fn message(news: News, felt: Senses) {
       ui.label(reaction(load.flower, decision), style: mood(decision))
     :done(:stored(load)) => ui.label("You store {load.honey()} honey.", style: palette.honey)
     :done(:squeezed_past) => ui.label("You squeeze past. {hint(felt)}")
+    :not_run(refusal) => ui.label(refusal.message(), style: palette.bad)
     :ran(outing) => errand_message(outing)
     :opening | :done(:walked | :waited | :tasted) => ui.label(hint(felt))
   }

@@ -17,8 +17,6 @@ pub table Refusal | message: Str {
   on_floor        | "The dance floor is kept clear. Empty cells lie to the right."
   on_brood        | "A larva lives in this cell."
   cell_in_use     | "This cell already holds nectar."
-  no_known_cell   | "You know of no empty cell."
-  nobody_to_watch | "Nobody beside you will change her mind."
 }
 
 pub fn Hive.player(self) -> Place {

@@ -1,16 +1,16 @@
 // The errand `c`: the player carries her load to an empty cell, and stores it.
 import ../comb
-import ../errand { Ending, Outing }
+import ../errand { Ending, Outing, Refusal }
 import ../game { Game }
 import ../hex { Place }
-import ../hive { Action, Deed, Refusal }
+import ../hive { Action, Deed }
 import ../memory { Memory }
 import ../season { Turn, autumn }
 import ../senses { Senses }
 import ./route
 
 pub fn refusal(felt: Senses, known: Memory) -> Refusal? {
-  if felt.carried is none { return :not_laden }
+  if felt.carried is none { return :as_by_hand(:not_laden) }
   if has_goal(known) { none } else { :no_known_cell }
 }
 

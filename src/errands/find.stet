@@ -1,9 +1,9 @@
 // The errand `f`: the player walks to her starting cell, and waits there for a new forager.
 import ../comb { starting_cell }
-import ../errand { Ending, Outing }
+import ../errand { Ending, Outing, Refusal }
 import ../game { Game }
 import ../hex { Place }
-import ../hive { Action, Refusal }
+import ../hive { Action }
 import ../season { autumn }
 import ../senses { Senses }
 import ./looks { has_new_forager }
@@ -13,7 +13,7 @@ import ./route
 pub const max_waits = 10
 
 pub fn refusal(felt: Senses) -> Refusal? {
-  if felt.carried is none { none } else { :already_laden }
+  if felt.carried is none { none } else { :as_by_hand(:already_laden) }
 }
 
 pub fn run(edit summer: Game) -> Outing {

@@ -1,8 +1,7 @@
 // The errand `k`: the player waits where she stands, until a forager beside her is gone or changes
 // her mind.
-import ../errand { Ending, Outing }
+import ../errand { Ending, Outing, Refusal }
 import ../game { Game }
-import ../hive { Refusal }
 import ../season { autumn }
 import ../senses { Senses }
 import ./minds { are_unmoved, first_change, watched }
