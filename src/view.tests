@@ -1,26 +1,13 @@
-import extra/tui { Frame, Style }
 import ./bots { Bot }
 import ./comb { Bee, Comb }
 import ./game { Neighbor }
-
-fn frame_after(edit state: App, keys: Str, size: (Int, Int) = (80, 24)) -> Frame {
-  var session = ui.Session.new(size)
-  _ = session.render((edit provider) => with ui.View = edit provider { show(edit state) })
-  session.send_keys(keys)
-  session.render((edit provider) => with ui.View = edit provider { show(edit state) })
+import ./playing {
+  app_around, at_autumn, frame_after, frame_of, new_summer, open_session, place_after, render,
+  screen_after, screen_of, state_after,
 }
-
-fn playing(seed: u32 = 1) -> App { App { ..App.new(seed), page: :hive } }
-
-fn screen_after(keys: Str) -> Text {
-  var state = playing()
-  frame_after(edit state, keys).text()
-}
-
-fn place_after(keys: Str) -> hex.Place {
-  var state = playing()
-  _ = frame_after(edit state, keys)
-  state.game.senses().underfoot.place
+import ./screen {
+  drawn_cells, forager_rows, has_row_for, message_of, message_row, recalled, rows_of, styled_chars,
+  trail_on,
 }
 
 test "the six keys around s walk to the six cells around the player" {
@@ -33,13 +20,13 @@ test "at first, only the seven cells around the player are drawn" {
 }
 
 test "bees aren't drawn in the cells that the player has left behind" {
-  screen = screen_after("d".repeat(18))
-  walked_row = screen.lines().first_where(line => line.contains(">@<")) else panic("no player")
+  shown = screen_after("d".repeat(18))
+  walked_row = shown.lines().first_where(line => line.contains(">@<")) else panic("no player")
   expect walked_row.starts_with("»...│...│...│...│...│   │   │ c │ c │ c │   │   │   │   │")
 }
 
 test "the whole screen is dark, whatever the terminal's own colors" {
-  var state = playing()
+  var state = new_summer()
   for row in frame_after(edit state, "", (100, 30)).runs() {
     expect row.all(run => run.style.background == palette.black)
     expect row.sum(run => run.text.char_count()) == 100
@@ -47,7 +34,7 @@ test "the whole screen is dark, whatever the terminal's own colors" {
 }
 
 test "a screen of any size shows the hive, or doesn't let time pass" (columns: u8, rows: u8) {
-  var state = playing()
+  var state = new_summer()
   fits = columns >= 80 and rows >= 24
   expect frame_after(edit state, "s", (Int(columns), Int(rows))).text().contains(">@<") == fits
   expect (state.game.senses().now == 1) == fits
@@ -74,21 +61,6 @@ test "a number unloads that forager, and Space stores her load" {
   expect stored.contains("You store 45 honey.") and stored.contains("Honey counted 45/2400")
 }
 
-// The table of foragers is this wide, and what the player recalls lies to its right.
-const foragers_width = 49
-
-// What some columns of a line show, with one space between words.
-fn words_in(line: Str, start: Int, end: Int) -> Text {
-  chars = line.pad_end(screen_columns).char_list()
-  chars[start..end].map(char => "{char}").join("").words().list().join(" ")
-}
-
-fn forager_rows(screen: Str) -> List<Text> {
-  screen.lines()
-    .filter(line => line.get(0) is some('0'..='9'))
-    .map(line => words_in(line, 0, foragers_width))
-}
-
 test "a forager keeps her number when another lands beside the player" {
   expect forager_rows(screen_after("s")) == ["3 Bramble 29 0 5 × ?"]
   expect screen_after("s").contains(">3<│>@<")
@@ -112,15 +84,15 @@ test "in any crowd, the comb, the table and the keys number each forager by her 
   here: hex.Place,
   neighbors: [Neighbor; 6],
 ) {
-  var start = App { seed: 1, game: game.surrounded(here, neighbors), page: :hive }
+  start = app_around(game.surrounded(here, neighbors))
   var rows = List<Text>()
   wax = game.true_comb(start.game)
-  screen = frame_after(edit start, "").text()
+  shown = screen_of(start)
   for (number, side) in numbered_sides {
     var pressed = copy start, expected = copy start
     if hex.step(here, side) is some(place)
         and wax.spots[place].bee is some(Bee { role: :waiting(arrival), load: some(load) }) {
-      expect drawn_cells(screen)[place] == ">{number}<"
+      expect drawn_cells(shown)[place] == ">{number}<"
       rows.push("{number} {load.flower.title} 25 {50 - arrival.landed_at} {load.drops} × ?")
       expected.play(:unload(place))
     }
@@ -129,13 +101,7 @@ test "in any crowd, the comb, the table and the keys number each forager by her 
     expect (pressed.news, pressed.game.senses()) == (expected.news, expected.game.senses())
   }
 
-  expect forager_rows(screen) == rows
-}
-
-fn recalled(screen: Str, title: Str) -> Text? {
-  screen.lines()
-    .map(line => words_in(line, foragers_width, screen_columns))
-    .first_where(row => row.starts_with(title))
+  expect forager_rows(shown) == rows
 }
 
 test "taking a load tastes it and no other, and a refusal teaches nothing" {
@@ -169,8 +135,7 @@ test "nobody takes the number of a forager who goes during a taste" {
 }
 
 test "the game opens on the help, which fits the screen" {
-  var state = App.new(1)
-  shown = frame_after(edit state, "").text()
+  shown = screen_of(App.new(1))
   expect shown.contains("needs 2400 in 24 days") and shown.contains("Enter play")
   expect not shown.contains("…")
 }
@@ -260,24 +225,16 @@ test "no time passes behind the help, or the question about quitting" {
 
 test "q asks before it abandons a summer, unless the terminal is too small to play in" {
   (columns, has_quit) = each((80, false), (79, true))
-  var state = playing(), session = ui.Session.new((columns, 24))
-  state.play(:wait)
-  _ = session.render((edit provider) => with ui.View = edit provider { show(edit state) })
+  var state = state_after("s")
+  var session = open_session(edit state, (columns, 24))
   session.send_keys("q")
-  _ = session.render((edit provider) => with ui.View = edit provider { show(edit state) })
+  _ = render(edit session, edit state)
   expect session.has_quit() == has_quit
-}
-
-fn at_autumn(bot: Bot, seed: u32 = 1) -> App {
-  var state = playing(seed)
-  while state.game.reckoning() is none { state.play(bot.choose(state.game)) }
-  state
 }
 
 test "autumn brings a verdict, and a ledger that adds up" {
   (bot, verdict) = each((Bot.choosy, "will see spring!"), (Bot.idle, "won't last the winter."))
-  var state = at_autumn(bot)
-  shown = frame_after(edit state, "").text()
+  shown = screen_of(at_autumn(bot))
   expect shown.contains(verdict) and shown.contains("seed 1 ") and not shown.contains("…")
 
   ledger = shown.lines().first_where(line => line.contains("came home")) else panic("no ledger")
@@ -298,12 +255,12 @@ test "the report outlasts stray keys, until n starts the next summer" {
 }
 
 test "no keys leave anything cut off the screen" (seed: u32, choices: List<u8>) {
-  var state = App.new(seed), session = ui.Session.new((80, 24))
-  _ = session.render((edit provider) => with ui.View = edit provider { show(edit state) })
+  var state = App.new(seed)
+  var session = open_session(edit state)
   for choice in choices {
     events = session.active_events()
     session.send_event(events[choice % events.size])
-    frame = session.render((edit provider) => with ui.View = edit provider { show(edit state) })
+    frame = render(edit session, edit state)
     expect not frame.text().contains("…")
   }
 }
@@ -317,33 +274,23 @@ test "the hints that name an errand still fit after the news of a squeeze" {
   expect message_of(screen_after("ssssst3a"))
     == "You squeeze past. Find an empty cell for your load. Press c to carry it there."
 
-  var state = App { seed: 1, game: game.surrounded(hex.at(12, 3), [:resting; 6]), page: :hive }
+  var state = app_around(game.surrounded(hex.at(12, 3), [:resting; 6]))
   expect message_of(frame_after(edit state, "d").text())
     == "You squeeze past. The foragers are on the dance floor, to the left. Press f."
 }
 
 test "all summer, the screen is the same whatever lies outside or more than a step away" {
-  var state = playing()
+  var state = new_summer()
   elsewhere = [App.new(2), at_autumn(:fair, seed: 3)]
   while state.game.reckoning() is none {
-    shown = frame_after(edit state, "").runs()
+    shown = frame_of(state).runs()
     for far in elsewhere {
-      var twin = App { ..state, seed: far.seed, game: game.spliced(state.game, far.game) }
-      expect frame_after(edit twin, "").runs() == shown
+      twin = App { ..state, seed: far.seed, game: game.spliced(state.game, far.game) }
+      expect frame_of(twin).runs() == shown
     }
 
     state.play(Bot.choosy.choose(state.game))
   }
-}
-
-// The three characters in the middle of each cell.
-fn drawn_cells(screen: Str) -> List<Text> {
-  rows = screen.lines().map(line => line.pad_end(screen_columns).char_list())
-  hex.places.map(place => {
-    row = rows[2 * hex.row_of(place) + 2]
-    left = 2 * hex.across(place) + 1
-    "{row[left]}{row[left + 1]}{row[left + 2]}"
-  })
 }
 
 fn look_of_cell(wax: Comb, place: hex.Place) -> Text {
@@ -371,13 +318,13 @@ fn looks_of_bee(role: comb.Role) -> List<Text> {
 }
 
 test "all summer, cells are drawn and counted as last touched, and only touching bees are drawn" {
-  var state = playing()
+  var state = new_summer()
   var last_touched = List.filled(hex.place_count, (Text(" · "), 0))
   while state.game.reckoning() is none {
     wax = game.true_comb(state.game)
     here = state.game.senses().underfoot.place
-    screen = frame_after(edit state, "").text()
-    drawn = drawn_cells(screen)
+    shown = screen_of(state)
+    drawn = drawn_cells(shown)
     for place in hex.places {
       is_touched = hex.distance(here, place) <= 1
       if is_touched {
@@ -391,30 +338,9 @@ test "all summer, cells are drawn and counted as last touched, and only touching
       }
     }
 
-    expect screen.contains("Honey counted {last_touched.sum(((_, honey)) => honey)}/2400")
+    expect shown.contains("Honey counted {last_touched.sum(((_, honey)) => honey)}/2400")
     state.play(Bot.choosy.choose(state.game))
   }
-}
-
-// The line of the screen that has the message.
-const message_row = 1 + comb_view.height
-
-fn message_of(screen: Str) -> Text { screen.lines()[message_row].trim() }
-
-// Each character on the screen, with its style.
-fn styled_chars(frame: Frame) -> List<List<(Char, Style)>> {
-  frame.runs().map(row => row.flat_map(run => run.text.char_list().map(char => (char, run.style))))
-}
-
-// The cells that have all six walls in the trail's color.
-fn trail_on(frame: Frame) -> List<hex.Place> {
-  chars = styled_chars(frame)
-  hex.places.filter(place => {
-    (column, row) = (2 * hex.across(place) + 2, 2 * hex.row_of(place) + 2)
-    [(-1, -1), (1, -1), (-2, 0), (2, 0), (-1, 1), (1, 1)].all(
-      ((across, down)) => chars[row + down][column + across].1 == palette.trail
-    )
-  })
 }
 
 // Presses an errand's key, and checks its message. All else has to be as after the keys `by_hand`,
@@ -436,12 +362,6 @@ fn expect_errand(edit state: App, key: Str, by_hand: Str, message: Str) {
   }
 }
 
-fn state_after(keys: Str, seed: u32 = 1) -> App {
-  var state = playing(seed)
-  _ = frame_after(edit state, keys)
-  state
-}
-
 test "c carries a load to an empty cell, and stores it" {
   var state = state_after("ssssst3")
   expect_errand(edit state, "c", "xddd ", "You store 45 honey after 7 turns.")
@@ -453,13 +373,13 @@ test "c stores at once on an empty cell" {
 }
 
 test "c is refused with no load, and costs nothing" {
-  var state = playing()
+  var state = new_summer()
   expect_errand(edit state, "c", "", "You have nothing to store.")
 }
 
 test "c stops when the last cell that might be empty proves full, and is then refused" {
   summer = game.nearly_full(hex.at(12, 3), [hex.at(15, 3)], really_empty: [hex.at(7, 0)])
-  var state = App { seed: 1, game: summer, page: :hive }
+  var state = app_around(summer)
   expect_errand(edit state, "c", "dd", "You know of no empty cell after 2 turns.")
   expect_errand(edit state, "c", "", "You know of no empty cell.")
   expect state.game.senses().carried is not none
@@ -467,13 +387,13 @@ test "c stops when the last cell that might be empty proves full, and is then re
 
 test "c passes a cell that proves full, and makes for the next" {
   cells = [hex.at(14, 3), hex.at(17, 3)]
-  var state = App { seed: 1, game: game.nearly_full(hex.at(12, 3), cells, cells[1..]), page: :hive }
+  var state = app_around(game.nearly_full(hex.at(12, 3), cells, cells[1..]))
   expect_errand(edit state, "c", "ddddd ", "You store 20 honey after 6 turns.")
 }
 
 test "c uses a cell that it finds eaten empty on the way" {
   cells = [hex.at(17, 3), hex.at(13, 4)]
-  var state = App { seed: 1, game: game.nearly_full(hex.at(12, 3), cells[..1], cells), page: :hive }
+  var state = app_around(game.nearly_full(hex.at(12, 3), cells[..1], cells))
   expect_errand(edit state, "c", "dx ", "You store 20 honey after 3 turns.")
 }
 
@@ -481,7 +401,7 @@ test "f walks back to the floor, and stops at the first new forager" {
   var state = state_after("ssssst3c")
   expect_errand(edit state, "f", "wa", "You meet a forager after 3 turns.")
 
-  [row] = forager_rows(frame_after(edit state, "").text()) else panic("there isn't just one row")
+  [row] = rows_of(state) else panic("there isn't just one row")
   expect row.starts_with("3 Linden ") and row.ends_with(" 13 6 × ?")
 }
 
@@ -490,39 +410,33 @@ test "f is refused with a load, and costs nothing" {
   expect_errand(edit state, "f", "", "You're full. Store your load in an empty cell first.")
 }
 
-fn has_row_for(edit state: App, title: Str) -> Bool {
-  forager_rows(frame_after(edit state, "").text()).any(row => row.contains(title))
-}
-
 test "f passes over the foragers who were turned down, and waits ten times at most" {
-  var state = playing()
+  var state = new_summer()
   for (waits, turns, title) in [
     ("s", "1 turn", "Bramble"),
     ("s", "1 turn", "Clover"),
     ("sss", "3 turns", "Thistle"),
   ] {
-    expect not has_row_for(edit state, title)
+    expect not has_row_for(state, title)
     expect_errand(edit state, "f", waits, "You meet a forager after {turns}.")
-    expect has_row_for(edit state, title)
+    expect has_row_for(state, title)
   }
 
   for _ in 0..3 {
     expect_errand(edit state, "f", "s".repeat(10), "Nobody new comes in 10 turns.")
   }
 
-  expect has_row_for(edit state, "6 Thistle")
+  expect has_row_for(state, "6 Thistle")
 
   expect_errand(edit state, "f", "s".repeat(10), "You meet a forager after 10 turns.")
-  [row] = forager_rows(frame_after(edit state, "").text()) else panic("there isn't just one row")
+  [row] = rows_of(state) else panic("there isn't just one row")
   expect row.starts_with("1 Clover ") and row.words().get(3) == "0"
 }
-
-fn rows_of(edit state: App) -> List<Text> { forager_rows(frame_after(edit state, "").text()) }
 
 test "f stops for a forager who looks just like one beside the player, and then passes over both" {
   var state = state_after("fff2cffffff3cff", seed: 825)
   expect_errand(edit state, "f", "s".repeat(6), "You meet a forager after 6 turns.")
-  expect rows_of(edit state) == [
+  expect rows_of(state) == [
     "1 Heather 50 12 5 × ?",
     "2 Heather 53 6 6 × ?",
     "3 Heather 53 12 5 × ?",
@@ -530,59 +444,58 @@ test "f stops for a forager who looks just like one beside the player, and then 
   ]
 
   expect_errand(edit state, "f", "s".repeat(9), "You meet a forager after 9 turns.")
-  expect rows_of(edit state).has("6 Heather 52 0 6 × ?")
+  expect rows_of(state).has("6 Heather 52 0 6 × ?")
 }
 
 test "f stops for a forager who differs from one beside the player only in being untasted" {
   var state = state_after("f3cf5cff6cfft", seed: 1434)
   expect_errand(edit state, "f", "sss", "You meet a forager after 3 turns.")
-  expect rows_of(edit state)[..2] == ["1 Bramble 17 8 5 × ?", "3 Bramble 17 8 5 × 1 dance"]
+  expect rows_of(state)[..2] == ["1 Bramble 17 8 5 × ?", "3 Bramble 17 8 5 × 1 dance"]
 }
 
 test "f stops for a look-alike on the way back to the floor" {
   var state = state_after("ff5cf3cf5cf", seed: 2461)
-  expect rows_of(edit state) == ["3 Clover 15 2 6 × ?", "6 Clover 15 3 6 × ?"]
+  expect rows_of(state) == ["3 Clover 15 2 6 × ?", "6 Clover 15 3 6 × ?"]
   expect_errand(edit state, "f", "z", "You meet a forager after 1 turn.")
-  expect rows_of(edit state)
-    == ["1 Clover 15 3 6 × ?", "3 Clover 15 4 6 × ?", "4 Clover 15 4 6 × ?"]
+  expect rows_of(state) == ["1 Clover 15 3 6 × ?", "3 Clover 15 4 6 × ?", "4 Clover 15 4 6 × ?"]
 }
 
 test "f stops for an untasted forager who comes in place of a tasted one with the same marks" {
   var state = state_after("fff5cffffffffftfttf", seed: 821)
-  expect has_row_for(edit state, "1 Heather 23 24 5 × 7")
+  expect has_row_for(state, "1 Heather 23 24 5 × 7")
 
-  var after_one = state_after("fff5cffffffffftfttfs", seed: 821)
-  expect not has_row_for(edit after_one, "Heather 23")
+  after_one = state_after("fff5cffffffffftfttfs", seed: 821)
+  expect not has_row_for(after_one, "Heather 23")
 
   expect_errand(edit state, "f", "sss", "You meet a forager after 3 turns.")
-  expect has_row_for(edit state, "2 Heather 23 27 5 × ?")
+  expect has_row_for(state, "2 Heather 23 27 5 × ?")
 }
 
 test "f doesn't stop for a forager who's pushed away and comes back" {
   var state = state_after("fffff", seed: 0)
-  var away = state_after("fffffssss", seed: 0), back = state_after("fffffssssss", seed: 0)
-  expect has_row_for(edit state, "1 Heather 47 12") and has_row_for(edit back, "1 Heather 47 18")
-  expect not has_row_for(edit away, "Heather")
+  away = state_after("fffffssss", seed: 0)
+  back = state_after("fffffssssss", seed: 0)
+  expect has_row_for(state, "1 Heather 47 12") and has_row_for(back, "1 Heather 47 18")
+  expect not has_row_for(away, "Heather")
   expect_errand(edit state, "f", "s".repeat(10), "Nobody new comes in 10 turns.")
 }
 
 test "the walk doesn't count toward f's ten waits" {
-  var state = App { seed: 1, game: game.surrounded(hex.at(5, 3), [:nobody; 6]), page: :hive }
+  var state = app_around(game.surrounded(hex.at(5, 3), [:nobody; 6]))
   expect_errand(edit state, "f", "aaaa" + "s".repeat(10), "Nobody new comes in 14 turns.")
 }
 
 // This is c with a load, else the lowest number in the table, else f.
-fn key_by_rule(edit state: App) -> Text {
-  screen = frame_after(edit state, "").text()
-  if screen.contains("Carrying") { return "c" }
-  if forager_rows(screen).first() is some(row) { row[..1] } else { "f" }
+fn key_by_rule(state: App) -> Text {
+  if screen_of(state).contains("Carrying") { return "c" }
+  if rows_of(state).first() is some(row) { row[..1] } else { "f" }
 }
 
 test "a summer of errands takes 111 keys, and autumn cuts the last one short" {
-  var state = playing(), keys = ""
+  var state = new_summer(), keys = ""
   var before_carries = List<App>()
   while state.game.reckoning() is none {
-    key = key_by_rule(edit state)
+    key = key_by_rule(state)
     if key == "c" { before_carries.push(state) }
     _ = frame_after(edit state, key)
     keys.add(key)
@@ -600,16 +513,16 @@ test "a summer of errands takes 111 keys, and autumn cuts the last one short" {
   var last = before_carries.pop() else panic("no load was carried")
   expect last.game.senses().now == 715
   shown = frame_after(edit last, "xddxd").text()
-  expect game.are_alike(last.game, state.game) and shown == frame_after(edit state, "").text()
+  expect game.are_alike(last.game, state.game) and shown == screen_of(state)
   expect shown.contains("The comb holds 2137 honey")
   expect shown.contains("570 drops came home: 442 in cells, 38 in bees, 90 eaten.")
 }
 
 test "with f alone, summer 1 ends as it does for a player who only waits" {
-  var state = playing()
+  var state = new_summer()
   while state.game.reckoning() is none { _ = frame_after(edit state, "f") }
 
-  shown = frame_after(edit state, "").text()
+  shown = screen_of(state)
   expect shown.contains("The comb holds 1147 honey")
   expect shown.contains("322 drops came home: 223 in cells, 13 in bees, 86 eaten.")
 }
@@ -620,7 +533,7 @@ test "c does nothing behind the help or the question about quitting, even with a
 
 fn expect_kept(edit state: App, waits: Size, message: Str) {
   expect_errand(edit state, "k", "s".repeat(waits), message)
-  expect trail_on(frame_after(edit state, "")) == [state.game.senses().underfoot.place]
+  expect trail_on(frame_of(state)) == [state.game.senses().underfoot.place]
 }
 
 test "k waits until a forager would do something else" {
@@ -634,7 +547,7 @@ test "if two foragers change together, k tells of the lower number" {
   var state = state_after("ssssstkkk")
   expect_kept(edit state, 3, "The bramble forager would now go back, after 3 turns.")
 
-  rows = forager_rows(frame_after(edit state, "").text())
+  rows = rows_of(state)
   expect rows.has("3 Bramble 29 17 5 × 9 go back") and rows.has("4 Thistle 25 13 6 × 1 give up")
   expect message_of(frame_after(edit state, "3").text())
     == "She heads back to the bramble, but tells nobody."
@@ -643,35 +556,35 @@ test "if two foragers change together, k tells of the lower number" {
 test "k stops when a forager is gone, and is refused once the rest would give up" {
   var state = state_after("ssssstkkkk")
   expect_kept(edit state, 9, "The bramble forager is gone, after 9 turns.")
-  expect forager_rows(frame_after(edit state, "").text()).map(row => row.ends_with("give up"))
-    == [true, true]
+  expect rows_of(state).map(row => row.ends_with("give up")) == [true, true]
   expect_errand(edit state, "k", "", "Nobody beside you will change her mind.")
 }
 
 test "k is refused with nobody beside the player, and costs nothing" {
-  var state = playing()
+  var state = new_summer()
   expect_errand(edit state, "k", "", "Nobody beside you will change her mind.")
 }
 
 test "k waits with a load too" {
   var state = state_after("ssssst3")
   expect_kept(edit state, 4, "The clover forager would now go back, after 4 turns.")
-  expect frame_after(edit state, "").text().contains("Carrying 5 × 9")
+  expect screen_of(state).contains("Carrying 5 × 9")
 }
 
 test "a forager who comes later doesn't stop k" {
   var state = state_after("ft", seed: 3)
   expect_kept(edit state, 7, "The clover forager would now go back, after 7 turns.")
 
-  var before = state_after("ftss", seed: 3), after = state_after("ftsss", seed: 3)
-  expect not has_row_for(edit before, "Thistle") and has_row_for(edit after, "Thistle")
+  before = state_after("ftss", seed: 3)
+  after = state_after("ftsss", seed: 3)
+  expect not has_row_for(before, "Thistle") and has_row_for(after, "Thistle")
 }
 
 test "k follows a forager who's pushed to another side" {
   var state = state_after("f3cft", seed: 11)
-  expect has_row_for(edit state, "3 Heather")
+  expect has_row_for(state, "3 Heather")
   expect_kept(edit state, 6, "The heather forager would now go back, after 6 turns.")
-  expect has_row_for(edit state, "1 Heather")
+  expect has_row_for(state, "1 Heather")
 }
 
 test "k stops as soon as an untasted forager may have changed her mind" {
@@ -688,8 +601,7 @@ test "k stops for untasted foragers even if that's at every turn" {
 
 test "k tells of a sure change ahead of one that may be" {
   var state = state_after("st" + "s".repeat(14))
-  expect forager_rows(frame_after(edit state, "").text())[..2]
-    == ["1 Clover 28 14 5 × ?", "3 Bramble 29 15 5 × 9 dance"]
+  expect rows_of(state)[..2] == ["1 Clover 28 14 5 × ?", "3 Bramble 29 15 5 × 9 dance"]
   expect_kept(edit state, 1, "The clover forager may have changed her mind, after 1 turn.")
   expect_kept(edit state, 1, "The bramble forager would now go back, after 1 turn.")
 }
@@ -700,10 +612,7 @@ test "autumn cuts k short" {
     and shown == screen_after("s".repeat(715) + "tssss")
 }
 
-fn trail_after(keys: Str) -> List<hex.Place> {
-  var state = playing()
-  trail_on(frame_after(edit state, keys))
-}
+fn trail_after(keys: Str) -> List<hex.Place> { trail_on(frame_of(state_after(keys))) }
 
 test "the cells that the player stood on during an errand have walls of their own color" {
   expect trail_after("ssssst3c")
@@ -716,7 +625,7 @@ test "the cells that the player stood on during an errand have walls of their ow
 test "the trail stays until time next passes" {
   expect trail_after("ssssst3cf" + each("c", " ", "1", "?\r", "qn")) == trail_after("ssssst3cf")
 
-  var state = playing()
+  var state = new_summer()
   frame = frame_after(edit state, "ssssst3cf" + each("s", "t", "3", "d"))
   expect frame.runs().all(row => row.all(run => run.style != palette.trail))
 }
