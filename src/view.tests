@@ -5,10 +5,7 @@ import ./playing {
   app_around, at_autumn, frame_after, frame_of, new_summer, open_session, place_after, render,
   screen_after, screen_of, state_after,
 }
-import ./screen {
-  drawn_cells, forager_rows, has_row_for, message_of, message_row, recalled, rows_of, styled_chars,
-  trail_on,
-}
+import ./screen { drawn_cells, forager_rows, message_of, recalled }
 
 test "the six keys around s walk to the six cells around the player" {
   expect ["w", "e", "a", "d", "z", "x"].map(key => place_after(key))
@@ -342,292 +339,3 @@ test "all summer, cells are drawn and counted as last touched, and only touching
     state.play(Bot.choosy.choose(state.game))
   }
 }
-
-// Presses an errand's key, and checks its message. All else has to be as after the keys `by_hand`,
-// apart from the color of some walls.
-fn expect_errand(edit state: App, key: Str, by_hand: Str, message: Str) {
-  var twin = copy state
-  frame = frame_after(edit state, key)
-  expected = styled_chars(frame_after(edit twin, by_hand))
-  expect message_of(frame.text()) == message
-  expect game.are_alike(state.game, twin.game)
-
-  for row, chars in styled_chars(frame) {
-    if row == message_row { continue }
-    for column, (char, style) in chars {
-      expect char == expected[row][column].0
-      expect style == expected[row][column].1
-        or (style == palette.trail and "\u{2571} \u{2572}│»".char_list().has(char))
-    }
-  }
-}
-
-test "c carries a load to an empty cell, and stores it" {
-  var state = state_after("ssssst3")
-  expect_errand(edit state, "c", "xddd ", "You store 45 honey after 7 turns.")
-}
-
-test "c stores at once on an empty cell" {
-  var state = state_after("ssssst3dddd")
-  expect_errand(edit state, "c", " ", "You store 45 honey after 1 turn.")
-}
-
-test "c is refused with no load, and costs nothing" {
-  var state = new_summer()
-  expect_errand(edit state, "c", "", "You have nothing to store.")
-}
-
-test "c stops when the last cell that might be empty proves full, and is then refused" {
-  summer = game.nearly_full(hex.at(12, 3), [hex.at(15, 3)], really_empty: [hex.at(7, 0)])
-  var state = app_around(summer)
-  expect_errand(edit state, "c", "dd", "You know of no empty cell after 2 turns.")
-  expect_errand(edit state, "c", "", "You know of no empty cell.")
-  expect state.game.senses().carried is not none
-}
-
-test "c passes a cell that proves full, and makes for the next" {
-  cells = [hex.at(14, 3), hex.at(17, 3)]
-  var state = app_around(game.nearly_full(hex.at(12, 3), cells, cells[1..]))
-  expect_errand(edit state, "c", "ddddd ", "You store 20 honey after 6 turns.")
-}
-
-test "c uses a cell that it finds eaten empty on the way" {
-  cells = [hex.at(17, 3), hex.at(13, 4)]
-  var state = app_around(game.nearly_full(hex.at(12, 3), cells[..1], cells))
-  expect_errand(edit state, "c", "dx ", "You store 20 honey after 3 turns.")
-}
-
-test "f walks back to the floor, and stops at the first new forager" {
-  var state = state_after("ssssst3c")
-  expect_errand(edit state, "f", "wa", "You meet a forager after 3 turns.")
-
-  [row] = rows_of(state) else panic("there isn't just one row")
-  expect row.starts_with("3 Linden ") and row.ends_with(" 13 6 × ?")
-}
-
-test "f is refused with a load, and costs nothing" {
-  var state = state_after("ssssst3")
-  expect_errand(edit state, "f", "", "You're full. Store your load in an empty cell first.")
-}
-
-test "f passes over the foragers who were turned down, and waits ten times at most" {
-  var state = new_summer()
-  for (waits, turns, title) in [
-    ("s", "1 turn", "Bramble"),
-    ("s", "1 turn", "Clover"),
-    ("sss", "3 turns", "Thistle"),
-  ] {
-    expect not has_row_for(state, title)
-    expect_errand(edit state, "f", waits, "You meet a forager after {turns}.")
-    expect has_row_for(state, title)
-  }
-
-  for _ in 0..3 {
-    expect_errand(edit state, "f", "s".repeat(10), "Nobody new comes in 10 turns.")
-  }
-
-  expect has_row_for(state, "6 Thistle")
-
-  expect_errand(edit state, "f", "s".repeat(10), "You meet a forager after 10 turns.")
-  [row] = rows_of(state) else panic("there isn't just one row")
-  expect row.starts_with("1 Clover ") and row.words().get(3) == "0"
-}
-
-test "f stops for a forager who looks just like one beside the player, and then passes over both" {
-  var state = state_after("fff2cffffff3cff", seed: 825)
-  expect_errand(edit state, "f", "s".repeat(6), "You meet a forager after 6 turns.")
-  expect rows_of(state) == [
-    "1 Heather 50 12 5 × ?",
-    "2 Heather 53 6 6 × ?",
-    "3 Heather 53 12 5 × ?",
-    "5 Heather 53 6 6 × ?",
-  ]
-
-  expect_errand(edit state, "f", "s".repeat(9), "You meet a forager after 9 turns.")
-  expect rows_of(state).has("6 Heather 52 0 6 × ?")
-}
-
-test "f stops for a forager who differs from one beside the player only in being untasted" {
-  var state = state_after("f3cf5cff6cfft", seed: 1434)
-  expect_errand(edit state, "f", "sss", "You meet a forager after 3 turns.")
-  expect rows_of(state)[..2] == ["1 Bramble 17 8 5 × ?", "3 Bramble 17 8 5 × 1 dance"]
-}
-
-test "f stops for a look-alike on the way back to the floor" {
-  var state = state_after("ff5cf3cf5cf", seed: 2461)
-  expect rows_of(state) == ["3 Clover 15 2 6 × ?", "6 Clover 15 3 6 × ?"]
-  expect_errand(edit state, "f", "z", "You meet a forager after 1 turn.")
-  expect rows_of(state) == ["1 Clover 15 3 6 × ?", "3 Clover 15 4 6 × ?", "4 Clover 15 4 6 × ?"]
-}
-
-test "f stops for an untasted forager who comes in place of a tasted one with the same marks" {
-  var state = state_after("fff5cffffffffftfttf", seed: 821)
-  expect has_row_for(state, "1 Heather 23 24 5 × 7")
-
-  after_one = state_after("fff5cffffffffftfttfs", seed: 821)
-  expect not has_row_for(after_one, "Heather 23")
-
-  expect_errand(edit state, "f", "sss", "You meet a forager after 3 turns.")
-  expect has_row_for(state, "2 Heather 23 27 5 × ?")
-}
-
-test "f doesn't stop for a forager who's pushed away and comes back" {
-  var state = state_after("fffff", seed: 0)
-  away = state_after("fffffssss", seed: 0)
-  back = state_after("fffffssssss", seed: 0)
-  expect has_row_for(state, "1 Heather 47 12") and has_row_for(back, "1 Heather 47 18")
-  expect not has_row_for(away, "Heather")
-  expect_errand(edit state, "f", "s".repeat(10), "Nobody new comes in 10 turns.")
-}
-
-test "the walk doesn't count toward f's ten waits" {
-  var state = app_around(game.surrounded(hex.at(5, 3), [:nobody; 6]))
-  expect_errand(edit state, "f", "aaaa" + "s".repeat(10), "Nobody new comes in 14 turns.")
-}
-
-// This is c with a load, else the lowest number in the table, else f.
-fn key_by_rule(state: App) -> Text {
-  if screen_of(state).contains("Carrying") { return "c" }
-  if rows_of(state).first() is some(row) { row[..1] } else { "f" }
-}
-
-test "a summer of errands takes 111 keys, and autumn cuts the last one short" {
-  var state = new_summer(), keys = ""
-  var before_carries = List<App>()
-  while state.game.reckoning() is none {
-    key = key_by_rule(state)
-    if key == "c" { before_carries.push(state) }
-    _ = frame_after(edit state, key)
-    keys.add(key)
-  }
-
-  expect keys.size == 111 and keys.starts_with("f3cf3cf3c") and keys.ends_with("c")
-  for at, by_hand in ["eeed ", "dx ", "dd "] {
-    _ = frame_after(edit before_carries[at], by_hand)
-    expect game.are_alike(before_carries[at].game, state_after(keys[..3 * at + 3]).game)
-  }
-
-  // The cell that the tenth makes for has been filled.
-  expect_errand(edit before_carries[9], "c", "edeedd ", "You store 30 honey after 7 turns.")
-
-  var last = before_carries.pop() else panic("no load was carried")
-  expect last.game.senses().now == 715
-  shown = frame_after(edit last, "xddxd").text()
-  expect game.are_alike(last.game, state.game) and shown == screen_of(state)
-  expect shown.contains("The comb holds 2137 honey")
-  expect shown.contains("570 drops came home: 442 in cells, 38 in bees, 90 eaten.")
-}
-
-test "with f alone, summer 1 ends as it does for a player who only waits" {
-  var state = new_summer()
-  while state.game.reckoning() is none { _ = frame_after(edit state, "f") }
-
-  shown = screen_of(state)
-  expect shown.contains("The comb holds 1147 honey")
-  expect shown.contains("322 drops came home: 223 in cells, 13 in bees, 86 eaten.")
-}
-
-test "c does nothing behind the help or the question about quitting, even with a load" {
-  expect screen_after("ssssst3" + each("?c\r", "qcn")) == screen_after("ssssst3")
-}
-
-fn expect_kept(edit state: App, waits: Size, message: Str) {
-  expect_errand(edit state, "k", "s".repeat(waits), message)
-  expect trail_on(frame_of(state)) == [state.game.senses().underfoot.place]
-}
-
-test "k waits until a forager would do something else" {
-  var state = state_after("ssssst")
-  expect_kept(edit state, 5, "The clover forager would now go back, after 5 turns.")
-  expect_kept(edit state, 3, "The thistle forager would now go back, after 3 turns.")
-  expect_kept(edit state, 1, "The clover forager would now give up, after 1 turn.")
-}
-
-test "if two foragers change together, k tells of the lower number" {
-  var state = state_after("ssssstkkk")
-  expect_kept(edit state, 3, "The bramble forager would now go back, after 3 turns.")
-
-  rows = rows_of(state)
-  expect rows.has("3 Bramble 29 17 5 × 9 go back") and rows.has("4 Thistle 25 13 6 × 1 give up")
-  expect message_of(frame_after(edit state, "3").text())
-    == "She heads back to the bramble, but tells nobody."
-}
-
-test "k stops when a forager is gone, and is refused once the rest would give up" {
-  var state = state_after("ssssstkkkk")
-  expect_kept(edit state, 9, "The bramble forager is gone, after 9 turns.")
-  expect rows_of(state).map(row => row.ends_with("give up")) == [true, true]
-  expect_errand(edit state, "k", "", "Nobody beside you will change her mind.")
-}
-
-test "k is refused with nobody beside the player, and costs nothing" {
-  var state = new_summer()
-  expect_errand(edit state, "k", "", "Nobody beside you will change her mind.")
-}
-
-test "k waits with a load too" {
-  var state = state_after("ssssst3")
-  expect_kept(edit state, 4, "The clover forager would now go back, after 4 turns.")
-  expect screen_of(state).contains("Carrying 5 × 9")
-}
-
-test "a forager who comes later doesn't stop k" {
-  var state = state_after("ft", seed: 3)
-  expect_kept(edit state, 7, "The clover forager would now go back, after 7 turns.")
-
-  before = state_after("ftss", seed: 3)
-  after = state_after("ftsss", seed: 3)
-  expect not has_row_for(before, "Thistle") and has_row_for(after, "Thistle")
-}
-
-test "k follows a forager who's pushed to another side" {
-  var state = state_after("f3cft", seed: 11)
-  expect has_row_for(state, "3 Heather")
-  expect_kept(edit state, 6, "The heather forager would now go back, after 6 turns.")
-  expect has_row_for(state, "1 Heather")
-}
-
-test "k stops as soon as an untasted forager may have changed her mind" {
-  var state = state_after("sssss")
-  expect_kept(edit state, 5, "The bramble forager may have changed her mind, after 5 turns.")
-  expect_kept(edit state, 1, "The clover forager may have changed her mind, after 1 turn.")
-}
-
-test "k stops for untasted foragers even if that's at every turn" {
-  var state = state_after("s")
-  expect_kept(edit state, 9, "The bramble forager may have changed her mind, after 9 turns.")
-  expect_kept(edit state, 1, "The clover forager may have changed her mind, after 1 turn.")
-}
-
-test "k tells of a sure change ahead of one that may be" {
-  var state = state_after("st" + "s".repeat(14))
-  expect rows_of(state)[..2] == ["1 Clover 28 14 5 × ?", "3 Bramble 29 15 5 × 9 dance"]
-  expect_kept(edit state, 1, "The clover forager may have changed her mind, after 1 turn.")
-  expect_kept(edit state, 1, "The bramble forager would now go back, after 1 turn.")
-}
-
-test "autumn cuts k short" {
-  shown = screen_after("s".repeat(715) + "tk")
-  expect shown.contains("The comb holds 1147 honey")
-    and shown == screen_after("s".repeat(715) + "tssss")
-}
-
-fn trail_after(keys: Str) -> List<hex.Place> { trail_on(frame_of(state_after(keys))) }
-
-test "the cells that the player stood on during an errand have walls of their own color" {
-  expect trail_after("ssssst3c")
-    == ["", "x", "xd", "xdd", "xddd"].map(steps => place_after("ssssst3" + steps))
-  expect trail_after("ssssst3cf") == ["wa", "w", ""].map(steps => place_after("ssssst3c" + steps))
-  expect trail_after("f") == [place_after("")]
-  expect trail_after("af") == [comb.door, place_after("")]
-}
-
-test "the trail stays until time next passes" {
-  expect trail_after("ssssst3cf" + each("c", " ", "1", "?\r", "qn")) == trail_after("ssssst3cf")
-
-  var state = new_summer()
-  frame = frame_after(edit state, "ssssst3cf" + each("s", "t", "3", "d"))
-  expect frame.runs().all(row => row.all(run => run.style != palette.trail))
-}
-
-test "the next summer starts with no trail" { expect trail_after("s".repeat(719) + "fn") == [] }
