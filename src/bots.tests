@@ -14,8 +14,6 @@ pub type Bot =
   | tasting   // unloads only sweet loads, however late they came
   | choosy    // does the same, but keeps a late forager waiting until she won't dance
 
-const post = hex.at(1, 3)
-
 pub fn Bot.choose(self, summer: Game) -> Action {
   if self is :idle { return :wait }
 
@@ -38,7 +36,7 @@ pub fn Bot.choose(self, summer: Game) -> Action {
   wanted = offers.filter(((_, offer)) => @wants(summer, offer))
   best = wanted.min_by(((_, offer)) => if self is :fair { -offer.waited } else { offer.waited })
   if best is some((place, _)) { return :unload(place) }
-  if here == post { :wait } else { walk_toward(felt, post) }
+  if here == comb.starting_cell { :wait } else { walk_toward(felt, comb.starting_cell) }
 }
 
 fn Bot.wants(self, summer: Game, offer: Offer) -> Bool {

@@ -5,9 +5,9 @@ import ./comb
 import ./errands/looks { has_new_forager }
 import ./errands/minds { first_change }
 import ./forager { Decision }
-import ./game { Neighbor, Sister }
 import ./hex { Direction }
 import ./nectar { Sweetness }
+import ./scenes { Neighbor, Sister }
 import ./season { Turn }
 import ./senses { Offer, Touch }
 
@@ -154,7 +154,7 @@ test "at each move of a summer, any errand would go as it does by hand" {
 }
 
 test "in any crowd, an errand goes as it does by hand" (here: Place, neighbors: [Neighbor; 6]) {
-  var summer = game.surrounded(here, neighbors)
+  var summer = scenes.surrounded(here, neighbors)
   if each(false, true) and summer.senses().offers().first() is some((giver, _)) {
     _ = summer.play(:unload(giver))
   }
@@ -166,7 +166,7 @@ test "in any crowd, tasted or not, k goes as it does by hand until it's refused"
   here: Place,
   neighbors: [Neighbor; 6],
 ) {
-  var summer = game.surrounded(here, neighbors)
+  var summer = scenes.surrounded(here, neighbors)
   if each(false, true) and not summer.senses().offers().is_empty() { _ = summer.play(:taste) }
 
   loop {
@@ -182,9 +182,9 @@ const near_floor = hex.places.filter(place => hex.distance(place, comb.door) <= 
 test "among look-alikes, f goes as it does by hand, however often it's pressed" (
   at: u8,
   sisters: [Sister?; 18],
-  waited: game.Wait,
+  waited: scenes.Wait,
 ) {
-  var summer = game.among_sisters(near_floor[at % near_floor.size], sisters, waited)
+  var summer = scenes.among_sisters(near_floor[at % near_floor.size], sisters, waited)
   for _ in 0..4 { expect_as_by_hand(:find, edit summer) }
 }
 
@@ -194,29 +194,29 @@ test "among look-alikes, no untasted load's sweetness changes where f stops" (
   at: u8,
   sisters: [Sister?; 18],
   is_sweet: [Bool; 18],
-  waited: game.Wait,
+  waited: scenes.Wait,
 ) {
   others = List.filled_by(sisters.size, nth => sisters[nth].map(sister => {
     if sister.is_tasted { sister } else { Sister { ..sister, is_sweet: is_sweet[nth] } }
   }))
 
   here = near_floor[at % near_floor.size]
-  var summer = game.among_sisters(here, sisters, waited)
-  var twin = game.among_sisters(here, others, waited)
+  var summer = scenes.among_sisters(here, sisters, waited)
+  var twin = scenes.among_sisters(here, others, waited)
   for _ in 0..4 {
     expect Errand.find.run(edit summer) == Errand.find.run(edit twin)
   }
 }
 
-fn kept_alone(sweetness: Sweetness, waited: game.Wait) -> Answer {
+fn kept_alone(sweetness: Sweetness, waited: scenes.Wait) -> Answer {
   var neighbors = [Neighbor.nobody; 6]
   neighbors[0] = :waiting(Load { flower: :clover, sweetness, drops: 5 }, waited)
-  var summer = game.surrounded(comb.starting_cell, neighbors)
+  var summer = scenes.surrounded(comb.starting_cell, neighbors)
   Answer.ran(Errand.keep.run(edit summer)) catch refusal { :refused(refusal) }
 }
 
 test "k neither gives away an untasted sweetness, nor waits past a change of mind" {
-  (sweetness, waited) = (Sweetness(each(1..10)), game.Wait(each(0..31)))
+  (sweetness, waited) = (Sweetness(each(1..10)), scenes.Wait(each(0..31)))
   answer = kept_alone(sweetness, waited)
   expect answer == kept_alone(5, waited)
 
@@ -232,7 +232,7 @@ test "however a full comb is misremembered, carrying goes as it does by hand" (
   thought_empty: List<Place>,
   really_empty: List<Place>,
 ) {
-  var summer = game.nearly_full(here, thought_empty, really_empty)
+  var summer = scenes.nearly_full(here, thought_empty, really_empty)
   expect_as_by_hand(:carry, edit summer)
 }
 

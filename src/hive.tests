@@ -298,8 +298,8 @@ test "whatever the player does, no bee is lost or made" (seed: u64, actions: Lis
 }
 
 // The player stands at `here`, with these bees about her.
-pub fn staged(seed: u64, now: Turn, here: Place, bees: [(Place, Bee)]) -> Hive {
-  var hive = Hive.empty(seed)
+pub fn staged(now: Turn, here: Place, bees: [(Place, Bee)]) -> Hive {
+  var hive = Hive.empty(1)
   hive.now = now
   hive.comb.enter(here, Bee { role: :player })
   for (place, bee) in bees { hive.comb.enter(place, bee) }

@@ -1,5 +1,6 @@
 import ./hex
 import ./playing { app_around, frame_after, screen_after }
+import ./scenes
 import ./screen { forager_rows, message_of, recalled }
 import ./senses { Touch }
 
@@ -66,7 +67,7 @@ test "the hints that name an errand still fit after the news of a squeeze" {
   expect message_of(screen_after("ssssst3a"))
     == "You squeeze past. Find an empty cell for your load. Press c to carry it there."
 
-  var state = app_around(game.surrounded(hex.at(12, 3), [:resting; 6]))
+  var state = app_around(scenes.surrounded(hex.at(12, 3), [:resting; 6]))
   expect message_of(frame_after(edit state, "d").text())
     == "You squeeze past. The foragers are on the dance floor, to the left. Press f."
 }

@@ -1,11 +1,12 @@
 // The keys, and then the screen as a whole. Each part of the screen has tests beside its own code.
 import ./bots { Bot }
 import ./comb { Bee }
-import ./game { Neighbor }
+import ./game
 import ./playing {
   app_around, at_autumn, frame_after, frame_of, new_summer, open_session, place_after, render,
   screen_after, screen_of, state_after,
 }
+import ./scenes { Neighbor }
 import ./screen { drawn_cells, forager_rows }
 
 test "the six keys around s walk to the six cells around the player" {
@@ -51,7 +52,7 @@ test "in any crowd, the comb, the table and the keys number each forager by her 
   here: hex.Place,
   neighbors: [Neighbor; 6],
 ) {
-  start = app_around(game.surrounded(here, neighbors))
+  start = app_around(scenes.surrounded(here, neighbors))
   var rows = List<Text>()
   wax = game.true_comb(start.game)
   shown = screen_of(start)

@@ -1,4 +1,5 @@
 import ../playing { app_around, new_summer, screen_after, state_after }
+import ../scenes
 import ./outings { expect_errand }
 
 test "c carries a load to an empty cell, and stores it" {
@@ -17,7 +18,7 @@ test "c is refused with no load, and costs nothing" {
 }
 
 test "c stops when the last cell that might be empty proves full, and is then refused" {
-  summer = game.nearly_full(hex.at(12, 3), [hex.at(15, 3)], really_empty: [hex.at(7, 0)])
+  summer = scenes.nearly_full(hex.at(12, 3), [hex.at(15, 3)], really_empty: [hex.at(7, 0)])
   var state = app_around(summer)
   expect_errand(edit state, "c", "dd", "You know of no empty cell after 2 turns.")
   expect_errand(edit state, "c", "", "You know of no empty cell.")
@@ -26,13 +27,13 @@ test "c stops when the last cell that might be empty proves full, and is then re
 
 test "c passes a cell that proves full, and makes for the next" {
   cells = [hex.at(14, 3), hex.at(17, 3)]
-  var state = app_around(game.nearly_full(hex.at(12, 3), cells, cells[1..]))
+  var state = app_around(scenes.nearly_full(hex.at(12, 3), cells, cells[1..]))
   expect_errand(edit state, "c", "ddddd ", "You store 20 honey after 6 turns.")
 }
 
 test "c uses a cell that it finds eaten empty on the way" {
   cells = [hex.at(17, 3), hex.at(13, 4)]
-  var state = app_around(game.nearly_full(hex.at(12, 3), cells[..1], cells))
+  var state = app_around(scenes.nearly_full(hex.at(12, 3), cells[..1], cells))
   expect_errand(edit state, "c", "dx ", "You store 20 honey after 3 turns.")
 }
 

@@ -1,4 +1,5 @@
 import ../playing { app_around, frame_after, new_summer, screen_of, state_after }
+import ../scenes
 import ../screen { has_row_for, rows_of }
 import ./outings { expect_errand }
 
@@ -86,7 +87,7 @@ test "f doesn't stop for a forager who's pushed away and comes back" {
 }
 
 test "the walk doesn't count toward f's ten waits" {
-  var state = app_around(game.surrounded(hex.at(5, 3), [:nobody; 6]))
+  var state = app_around(scenes.surrounded(hex.at(5, 3), [:nobody; 6]))
   expect_errand(edit state, "f", "aaaa" + "s".repeat(10), "Nobody new comes in 14 turns.")
 }
 
