@@ -2,14 +2,11 @@
 // their code, and counts steps by spreading out from the goals.
 import ./bots { Bot }
 import ./comb
-import ./errands/looks { has_new_forager }
-import ./errands/minds { first_change }
 import ./forager { Decision }
 import ./hex { Direction }
 import ./nectar { Sweetness }
 import ./scenes { Neighbor, Sister }
-import ./season { Turn }
-import ./senses { Offer, Touch }
+import ./senses { Offer }
 
 fn goals_by_hand(task: Errand, known: Memory) -> List<Place> {
   if task is :find { return [Game.new(1).senses().underfoot.place] }
@@ -234,81 +231,4 @@ test "however a full comb is misremembered, carrying goes as it does by hand" (
 ) {
   var summer = scenes.nearly_full(here, thought_empty, really_empty)
   expect_as_by_hand(:carry, edit summer)
-}
-
-fn beside(offer: Offer, side: Int, now: Turn) -> Senses {
-  here = comb.starting_cell
-  Senses {
-    now,
-    carried: none,
-    underfoot: Touch { place: here, stored: none, bee: :player },
-    beside: [Touch { place: hex.neighbors(here)[side - 1], stored: none, bee: :waiting(offer) }],
-  }
-}
-
-test "a forager is known by her flower, trip, drops, landing turn and taste, wherever she stands" {
-  met = Offer { flower: :clover, drops: 5, sweetness: none, trip_turns: 25, waited: 4 }
-  same = Offer { ..met, waited: 7 }
-  (offer, is_new) = each(
-    (same, false),
-    (Offer { ..same, sweetness: 3 }, true),
-    (Offer { ..same, flower: :linden }, true),
-    (Offer { ..same, trip_turns: 26 }, true),
-    (Offer { ..same, drops: 6 }, true),
-    (Offer { ..same, waited: 4 }, true),
-  )
-  expect has_new_forager(beside(met, 1, now: 50), beside(offer, each(1, 6), now: 53)) == is_new
-}
-
-// These foragers wait on the player's first sides, at turn 50.
-fn crowd(offers: [Offer]) -> Senses {
-  here = comb.starting_cell
-  touches = List.filled_by(offers.size, at => Touch {
-    place: hex.neighbors(here)[at],
-    stored: none,
-    bee: :waiting(offers[at]),
-  })
-
-  Senses {
-    now: 50,
-    carried: none,
-    underfoot: Touch { place: here, stored: none, bee: :player },
-    beside: touches,
-  }
-}
-
-test "somebody is new only if more foragers have some look than before" {
-  plain = Offer { flower: :clover, drops: 5, sweetness: none, trip_turns: 25, waited: 4 }
-  (sweet, thin) = (Offer { ..plain, sweetness: 9 }, Offer { ..plain, sweetness: 1 })
-  expect has_new_forager(crowd([plain]), crowd([plain, plain]))
-  expect has_new_forager(crowd([plain, plain]), crowd([plain, plain, plain]))
-  expect has_new_forager(crowd([plain, sweet]), crowd([plain, plain]))
-  expect has_new_forager(crowd([sweet, thin]), crowd([sweet, sweet]))
-  expect not has_new_forager(crowd([plain, sweet]), crowd([sweet, plain]))
-  expect not has_new_forager(crowd([plain, plain]), crowd([plain]))
-  expect not has_new_forager(crowd([plain]), crowd([]))
-}
-
-test "k knows a forager by the same marks, wherever she stands" {
-  met = Offer { flower: :clover, drops: 5, sweetness: 9, trip_turns: 25, waited: 4 }
-  same = Offer { ..met, waited: 7 }
-  (offer, is_gone) = each(
-    (same, false),
-    (Offer { ..same, flower: :linden }, true),
-    (Offer { ..same, trip_turns: 26 }, true),
-    (Offer { ..same, drops: 6 }, true),
-    (Offer { ..same, waited: 4 }, true),
-  )
-  expect first_change(beside(met, 1, now: 50), beside(offer, each(1, 6), now: 53))
-    == if is_gone { (Flower.clover, Change.gone) } else { none }
-}
-
-test "of two foragers with the same marks, k misses the one that it watches, and no other" {
-  sweet = Offer { flower: :clover, drops: 5, sweetness: 9, trip_turns: 25, waited: 20 }
-  thin = Offer { ..sweet, sweetness: 1 }
-  (twin, stayer, is_gone) = each((sweet, sweet, true), (thin, thin, true), (thin, sweet, false))
-  var start = beside(twin, 1, now: 50)
-  start.beside += beside(sweet, 2, now: 50).beside
-  expect first_change(start, beside(Offer { ..stayer, waited: 21 }, 1, now: 51))
-    == if is_gone { (Flower.clover, Change.gone) } else { none }
 }

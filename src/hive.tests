@@ -1,4 +1,5 @@
 import ./nectar { Sweetness }
+import ./scenes { comb_with, forager_with }
 
 const giver = hex.at(2, 3)
 const taker = hex.at(3, 3)
@@ -21,11 +22,7 @@ fn Hive.working(self, flower: Flower) -> Int {
 
 // A hive with just the player, and beside her a forager who has waited this long.
 fn hive_with_forager(wait: Turn, load: Load) -> Hive {
-  var hive = Hive.empty(1)
-  hive.now = wait
-  hive.comb.enter(giver, Bee { role: :waiting(Arrival { landed_at: 0, trip_turns: 25 }), load })
-  hive.comb.enter(taker, Bee { role: :player })
-  hive
+  staged(wait, taker, [(giver, forager_with(load))])
 }
 
 test "a forager's wait decides how many bees fly to her flowers" {
@@ -173,14 +170,13 @@ test "another receiver unloads a forager only once she trembles, and then stores
 
 test "another receiver takes the longest wait first, wherever that forager stands" {
   (longer, shorter) = each((giver, hex.at(4, 3)), (hex.at(4, 3), giver))
-  var hive = Hive.empty(1)
-  hive.now = 30
-  for (place, landed_at) in [(longer, Turn(0)), (shorter, Turn(1))] {
-    role: Role = :waiting(Arrival { landed_at, trip_turns: 25 })
-    hive.comb.enter(place, Bee { role, load: linden(7) })
-  }
+  bees = [
+    (longer, forager_with(linden(7), landed_at: 0)),
+    (shorter, forager_with(linden(7), landed_at: 1)),
+    (taker, Bee { role: :receiver }),
+  ]
 
-  hive.comb.enter(taker, Bee { role: :receiver })
+  var hive = around(comb_with(bees), 30)
   expect hive.work_as_receiver(taker) is none
   expect hive.comb.carried_at(longer) is none and hive.comb.carried_at(shorter) == linden(7)
 }
@@ -225,13 +221,8 @@ test "the player tastes a load, takes it, and carries it to an empty cell" {
 }
 
 test "one taste reaches all six foragers around the player, and no others" {
-  var hive = Hive.empty(1)
-  hive.comb.enter(taker, Bee { role: :player })
-  role: Role = :waiting(Arrival { landed_at: 0, trip_turns: 25 })
-  for place in hex.neighbors(taker) + [door] {
-    hive.comb.enter(place, Bee { role, load: linden(7) })
-  }
-
+  places = hex.neighbors(taker) + [door]
+  var hive = staged(0, taker, places.map(place => (place, forager_with(linden(7)))))
   expect hive.play(:taste) == :tasted
   tasted = hex.places.filter(
     place => hive.comb.role_at(place) is some(:waiting(arrival)) and arrival.is_tasted
@@ -299,11 +290,7 @@ test "whatever the player does, no bee is lost or made" (seed: u64, actions: Lis
 
 // The player stands at `here`, with these bees about her.
 pub fn staged(now: Turn, here: Place, bees: [(Place, Bee)]) -> Hive {
-  var hive = Hive.empty(1)
-  hive.now = now
-  hive.comb.enter(here, Bee { role: :player })
-  for (place, bee) in bees { hive.comb.enter(place, bee) }
-  hive
+  around(comb_with([(here, Bee { role: :player })] + bees), now)
 }
 
 // A hive that shares with `near` only the time, and the seven cells around the player.

@@ -1,25 +1,17 @@
-fn feeling(now: Turn, neighbor: Touch) -> Senses {
-  Senses {
-    now,
-    carried: none,
-    underfoot: Touch { place: 0, stored: none, bee: :player },
-    beside: [neighbor],
-  }
-}
+import ./scenes { crowd, feeling }
 
 fn meeting(now: Turn, waited: Int, trip_turns: Int, sweetness: Sweetness?) -> Senses {
-  offer = Offer { flower: :clover, drops: 5, sweetness, trip_turns, waited }
-  feeling(now, Touch { place: 1, stored: none, bee: :waiting(offer) })
+  crowd(now, [Offer { flower: :clover, drops: 5, sweetness, trip_turns, waited }])
 }
 
 test "a cell is remembered as it was last felt" {
   load = Load { flower: :clover, sweetness: 7, drops: 5 }
   var memory = Memory.new()
-  memory.note(feeling(1, Touch { place: 1, stored: load, bee: none }))
-  memory.note(feeling(2, Touch { place: 19, stored: none, bee: none }))
+  memory.note(feeling(1, 0, [Touch { place: 1, stored: load, bee: none }]))
+  memory.note(feeling(2, 0, [Touch { place: 19, stored: none, bee: none }]))
   expect memory.cells[..3] == [:empty, :holding(load), :unknown] and memory.honey_counted() == 35
 
-  memory.note(feeling(3, Touch { place: 1, stored: none, bee: none }))
+  memory.note(feeling(3, 0, [Touch { place: 1, stored: none, bee: none }]))
   expect memory.honey_counted() == 0
 }
 

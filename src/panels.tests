@@ -2,29 +2,17 @@ import ./hex
 import ./playing { app_around, frame_after, screen_after }
 import ./scenes
 import ./screen { forager_rows, message_of, recalled }
-import ./senses { Touch }
 
 test "six foragers all fit, and those who were slower than the rest are marked late" {
-  here = hex.at(2, 3)
-  var felt = Senses {
-    now: 200,
-    carried: none,
-    underfoot: Touch { place: here, stored: none, bee: :player },
-    beside: [],
-  }
+  offers = List.filled_by(6, index => Offer {
+    flower: :heather,
+    drops: 6,
+    sweetness: 9,
+    trip_turns: 25 + 2 * index,
+    waited: 120,
+  })
 
-  for index, place in hex.neighbors(here) {
-    offer = Offer {
-      flower: :heather,
-      drops: 6,
-      sweetness: 9,
-      trip_turns: 25 + 2 * index,
-      waited: 120,
-    }
-
-    felt.beside.push(Touch { place, stored: none, bee: :waiting(offer) })
-  }
-
+  felt = scenes.crowd(200, offers)
   var known = Memory.new(), session = ui.Session.new((80, table_rows))
   known.note(felt)
   shown =

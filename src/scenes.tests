@@ -1,15 +1,48 @@
 // Scenes for tests to start from. What needs a type's private fields is in that type's own tests.
-import ./comb { Arrival, Bee }
+import ./comb { Arrival, Bee, Comb }
 import ./game { Game }
 import ./hex { Direction, Place }
 import ./hive
 import ./memory { Memory }
 import ./nectar { Load }
 import ./season { Turn }
-import ./senses { sense }
+import ./senses { Offer, Senses, Touch, sense }
 
-pub fn forager_with(load: Load, landed_at: Turn = 0) -> Bee {
-  Bee { role: :waiting(Arrival { landed_at, trip_turns: 25 }), load }
+pub fn forager_with(
+  load: Load,
+  landed_at: Turn = 0,
+  trip_turns: Int = 25,
+  is_tasted: Bool = false,
+) -> Bee {
+  Bee { role: :waiting(Arrival { landed_at, trip_turns, is_tasted }), load }
+}
+
+pub fn comb_with(bees: [(Place, Bee)]) -> Comb {
+  var wax = Comb.new()
+  for (place, bee) in bees { wax.enter(place, bee) }
+  wax
+}
+
+// The player stands at `here` with no load, and feels only these cells beside her.
+pub fn feeling(now: Turn, here: Place, beside: [Touch]) -> Senses {
+  Senses {
+    now,
+    carried: none,
+    underfoot: Touch { place: here, stored: none, bee: :player },
+    beside,
+  }
+}
+
+// She feels only these foragers, who wait on her sides in order, from the one with that number.
+pub fn crowd(now: Turn, offers: [Offer], first_side: Int = 1) -> Senses {
+  sides = hex.neighbors(comb.starting_cell)[first_side - 1..]
+  touches = List.filled_by(offers.size, at => Touch {
+    place: sides[at],
+    stored: none,
+    bee: :waiting(offers[at]),
+  })
+
+  feeling(now, comb.starting_cell, touches)
 }
 
 pub type Wait = Int where 0 <= it <= 50
@@ -36,19 +69,18 @@ pub type Mark = same | flower | trip | drops | landing
 pub data Sister { differs_in: Mark, is_sweet: Bool, is_tasted: Bool }
 
 fn Sister.bee(self, waited: Wait) -> Bee {
-  arrival = Arrival {
-    landed_at: 60 - waited - Int(@differs_in is :landing),
-    trip_turns: 25 + Int(@differs_in is :trip),
-    is_tasted: @is_tasted,
-  }
-
   load = Load {
     flower: if @differs_in is :flower { :linden } else { :clover },
     sweetness: if @is_sweet { 9 } else { 1 },
     drops: if @differs_in is :drops { 6 } else { 5 },
   }
 
-  Bee { role: :waiting(arrival), load }
+  forager_with(
+    load,
+    landed_at: 60 - waited - Int(@differs_in is :landing),
+    trip_turns: 25 + Int(@differs_in is :trip),
+    is_tasted: @is_tasted,
+  )
 }
 
 // A game at turn 60, with these foragers on the cells nearest to the player, in that order.
