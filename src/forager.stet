@@ -12,10 +12,10 @@ pub table Decision | keenness: Int {
 pub const tremble_wait = 24
 
 // The longest wait after which she still dances.
-pub fn dance_limit(sweetness: Sweetness) -> Int { 7 + sweetness }
+fn dance_limit(sweetness: Sweetness) -> Int { 7 + sweetness }
 
 // The longest wait after which she still goes back to her flowers.
-pub fn patience(sweetness: Sweetness) -> Int { 10 + 2 * sweetness }
+fn patience(sweetness: Sweetness) -> Int { 10 + 2 * sweetness }
 
 pub fn decide(wait: Int, sweetness: Sweetness) -> Decision {
   claim (result is :dance) == (wait <= 7 + sweetness)

@@ -8,7 +8,7 @@ import ./nectar { Flower }
 import ./season { autumn }
 import ./senses { Senses, Tasting, sense }
 
-// This lies between what the choosy bot and the others store, in game.tests.
+// Bots that choose by taste usually store this much, and the others seldom do. See balance.tests.
 pub const honey_needed = 2400
 
 pub type Game { hive: Hive, pub readonly memory: Memory }

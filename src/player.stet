@@ -1,7 +1,7 @@
 // What the player can do. Each action takes time, in which the rest of the colony carries on.
 part of hive
 
-pub const squeeze_turns = 2
+const squeeze_turns = 2
 
 pub type Action = walk(Direction) | wait | taste | unload(Place) | store
 

@@ -64,9 +64,9 @@ pub fn surrounded(here: Place, neighbors: [Neighbor; 6]) -> Game {
   game.around(hive.staged(50, here, bees))
 }
 
-// Foragers who flew together, and so differ in one mark at most.
-pub type Mark = same | flower | trip | drops | landing
-pub data Sister { differs_in: Mark, is_sweet: Bool, is_tasted: Bool }
+// Foragers who flew together, and so differ in one feature at most, apart from their taste.
+pub type Feature = nothing | flower | trip | drops | landing
+pub data Sister { differs_in: Feature, is_sweet: Bool, is_tasted: Bool }
 
 fn Sister.bee(self, waited: Wait) -> Bee {
   load = Load {

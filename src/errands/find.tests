@@ -66,7 +66,7 @@ test "f stops for a look-alike on the way back to the floor" {
   expect rows_of(state) == ["1 Clover 15 3 6 × ?", "3 Clover 15 4 6 × ?", "4 Clover 15 4 6 × ?"]
 }
 
-test "f stops for an untasted forager who comes in place of a tasted one with the same marks" {
+test "f stops for an untasted forager who comes in place of a tasted one, otherwise alike" {
   var state = state_after("fff5cffffffffftfttf", seed: 821)
   expect has_row_for(state, "1 Heather 23 24 5 × 7")
 

@@ -1,6 +1,6 @@
 import ../scenes { crowd }
 
-test "k knows a forager by the same marks, wherever she stands" {
+test "k knows a forager by her look, wherever she stands" {
   met = Offer { flower: :clover, drops: 5, sweetness: 9, trip_turns: 25, waited: 4 }
   same = Offer { ..met, waited: 7 }
   (offer, is_gone) = each(
@@ -14,7 +14,7 @@ test "k knows a forager by the same marks, wherever she stands" {
     == if is_gone { (Flower.clover, Change.gone) } else { none }
 }
 
-test "of two foragers with the same marks, k misses the one that it watches, and no other" {
+test "of two foragers who differ at most in taste, k misses the one that it watches, and no other" {
   sweet = Offer { flower: :clover, drops: 5, sweetness: 9, trip_turns: 25, waited: 20 }
   thin = Offer { ..sweet, sweetness: 1 }
   (twin, stayer, is_gone) = each((sweet, sweet, true), (thin, thin, true), (thin, sweet, false))
