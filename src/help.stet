@@ -1,19 +1,66 @@
 // The pages that explain the game.
+import unicode
 import extra/term_ui as ui
+import extra/tui { Run, Style }
 import ./errands/find { max_waits }
 import ./game { honey_needed }
 import ./palette
 import ./panels { line, run }
 import ./season { days }
 
-const legend: [(Str, Str, Str, Str, Str, Str); 6] = [
-  ("  w e", "", ">@<", "you, or (@) laden", "...", "dance floor"),
-  (" a s d", "walk; s waits", ">1<", "waiting forager", " c", "brood"),
-  ("  z x", "(or the arrows)", "~8-", "dancing forager", "│ │", "empty cell"),
-  ("   t", "taste", "«o<", "leaving forager", "░▒█", "poor to rich honey"),
-  ("  1-6", "unload", ">z<", "resting forager", " ·", "not felt yet"),
-  (" Space", "store", ">n<", "nurse; r, receiver", " »", "the door"),
+const legend_rows = 6
+
+// A key or something that's drawn on the comb, and what it means.
+data Entry { symbol: Str, meaning: Str }
+
+// The first three lines draw the keys as they lie on the keyboard.
+const key_legend: [Entry; legend_rows] = [
+  Entry { symbol: "w e", meaning: "" },
+  Entry { symbol: "a s d", meaning: "walk; s waits" },
+  Entry { symbol: "z x", meaning: "(or the arrows)" },
+  Entry { symbol: "t", meaning: "taste" },
+  Entry { symbol: "1-6", meaning: "unload" },
+  Entry { symbol: "Space", meaning: "store" },
 ]
+
+const bee_legend: [Entry; legend_rows] = [
+  Entry { symbol: ">@<", meaning: "you, or (@) laden" },
+  Entry { symbol: ">1<", meaning: "waiting forager" },
+  Entry { symbol: "~8-", meaning: "dancing forager" },
+  Entry { symbol: "«o<", meaning: "leaving forager" },
+  Entry { symbol: ">z<", meaning: "resting forager" },
+  Entry { symbol: ">n<", meaning: "nurse; r, receiver" },
+]
+
+const cell_legend: [Entry; legend_rows] = [
+  Entry { symbol: "...", meaning: "dance floor" },
+  Entry { symbol: "c", meaning: "brood" },
+  Entry { symbol: "│ │", meaning: "empty cell" },
+  Entry { symbol: "░▒█", meaning: "poor to rich honey" },
+  Entry { symbol: "·", meaning: "not felt yet" },
+  Entry { symbol: "»", meaning: "the door" },
+]
+
+// The symbol is centered in its width, and the gap parts it from the meaning.
+data Column { style: Style, symbol_width: Size, gap: Size, meaning_width: Size = 0 }
+
+const key_column = Column { style: palette.wax, symbol_width: 7, gap: 1, meaning_width: 18 }
+const bee_column = Column { style: palette.strong, symbol_width: 3, gap: 2, meaning_width: 21 }
+const cell_column = Column { style: palette.honey, symbol_width: 3, gap: 2 }
+
+fn Column.runs(self, entry: Entry) -> List<Run> {
+  [
+    run(unicode.center(entry.symbol, @symbol_width), @style, @symbol_width + @gap),
+    run(entry.meaning, palette.plain, @meaning_width),
+  ]
+}
+
+// The three legends stand side by side.
+const legend_lines: List<List<Run>> = List.filled_by(legend_rows, row => {
+  key_column.runs(key_legend[row])
+    + bee_column.runs(bee_legend[row])
+    + cell_column.runs(cell_legend[row])
+})
 
 pub fn show() {
   ui.label("T H E   R E C E I V I N G   B E E", style: palette.wax, align: :center)
@@ -43,16 +90,7 @@ pub fn show() {
     })
 
     ui.column(() => {
-      for (key, action, bee, who, cell, what) in legend {
-        line([
-          run(key, palette.wax, 8),
-          run(action, palette.plain, 18),
-          run(bee, palette.strong, 5),
-          run(who, palette.plain, 21),
-          run(cell, palette.honey, 5),
-          run(what, palette.plain),
-        ])
-      }
+      for runs in legend_lines { line(runs) }
     })
   })
 }
