@@ -33,11 +33,12 @@ pub fn run(edit summer: Game) -> Outing {
   }
 
   start = summer.senses()
-  var trail: List<Place> = [start.underfoot.place]
+  var felt = start, trail: List<Place> = [start.underfoot.place]
   loop {
     decreases autumn - summer.now()
+    invariant felt == summer.senses()
 
-    action = next_action(summer.senses(), summer.memory)
+    action = next_action(felt, summer.memory)
     deed = summer.play(action) catch _ { panic("an errand does only what's possible") }
     felt = summer.senses()
     trail.push_unique(felt.underfoot.place)

@@ -42,11 +42,12 @@ pub fn run(edit summer: Game) -> Outing {
   }
 
   start = summer.senses()
-  var waits = 0, trail: List<Place> = [start.underfoot.place]
+  var felt = start, waits = 0, trail: List<Place> = [start.underfoot.place]
   loop {
     decreases autumn - summer.now()
+    invariant felt == summer.senses()
 
-    action = next_action(summer.senses())
+    action = next_action(felt)
     _ = summer.play(action) catch _ { panic("an errand does only what's possible") }
     if action is :wait { waits += 1 }
 
