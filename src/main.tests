@@ -19,6 +19,13 @@ test "q and y quit, and the terminal is put back" {
   expect Stdout.out.contains(">@<")
 }
 
+test "q quits with no question before the first turn, or on the report" {
+  run_as_written()
+  Stdin.after(1s, "\r" + "s".repeat(Size(each(0, 720))))
+  Stdin.after(2s, "q")
+  expect main() == 0 and not Stdout.out.contains("Abandon")
+}
+
 test "Ctrl-C isn't a success" {
   run_as_written()
   Stdin.after(1s, "\x03")
@@ -35,4 +42,9 @@ test "the terminal is put back after SIGTERM" {
 test "it says so if there's no terminal" {
   Terminal.attached = false
   expect main() == 1 and Log.lines.any(line => line.contains("can't use the terminal"))
+}
+
+test "a seed that's too large is refused" {
+  Env.arguments = ["4294967296"]
+  expect main() == 2 and Log.lines.any(line => line.contains("SEED must be from 0 to 4294967295"))
 }

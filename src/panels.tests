@@ -36,9 +36,28 @@ test "taking a load tastes it and no other, and a refusal teaches nothing" {
   expect recalled(shown, "Clover") == "Clover 28" and recalled(shown, "Thistle") == "Thistle 25"
 }
 
+test "a day lasts 30 turns, and a taste's age counts from the forager's landing" {
+  (waits, day, row) = each(
+    (22, "Day 1/24", "Bramble 29 9"),
+    (23, "Day 2/24", "Bramble 29 9"),
+    (24, "Day 2/24", "Bramble 29 9 1d ago"),
+  )
+  shown = screen_after("ssssst3" + "s".repeat(Size(waits)))
+  expect shown.starts_with(day) and recalled(shown, "Bramble") == row
+}
+
 test "the line of keys names the errands and the help" {
   expect screen_after("").lines()[23].trim()
     == "weadzx walk  s wait  t taste  1-6 unload  c carry  f find  k keep  ? help"
+}
+
+test "the hint says what there is to do" {
+  (keys, advice) = each(
+    ("", "Foragers come in at the door (»). Look around, or wait."),
+    ("s", "Press t to taste, or a forager's number to unload her."),
+    ("ssssst3dddd", "You squeeze past. This cell is empty. Press Space to store your load."),
+  )
+  expect message_of(screen_after(keys)) == advice
 }
 
 test "the hints name the errands" {

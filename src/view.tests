@@ -7,7 +7,7 @@ import ./playing {
   screen_after, screen_of, state_after,
 }
 import ./scenes { Neighbor }
-import ./screen { drawn_cells, forager_rows }
+import ./screen { drawn_cells, forager_rows, message_of }
 
 test "the six keys around s walk to the six cells around the player" {
   expect ["w", "e", "a", "d", "z", "x"].map(key => place_after(key))
@@ -27,6 +27,22 @@ test "a number unloads that forager, and Space stores her load" {
 
   stored = screen_after("ssssst3dddd ")
   expect stored.contains("You store 45 honey.") and stored.contains("Honey counted 45/2400")
+}
+
+test "walking off the comb, or tasting with nobody there, is refused and costs no turn" {
+  (keys, key, message) =
+    each(("a", "a", "The comb ends here."), ("", "t", "No forager is waiting beside you."))
+  expect message_of(screen_after(keys + key)) == message
+  expect game.are_alike(state_after(keys + key).game, state_after(keys).game)
+}
+
+test "Space is refused on the brood or a full cell, and the player keeps her load" {
+  (keys, message, load) = each(
+    ("ssssst3dddddd ", "A larva lives in this cell.", "5 × 9"),
+    ("f3cf3d ", "This cell already holds nectar.", "6 × 4"),
+  )
+  shown = screen_after(keys)
+  expect message_of(shown) == message and shown.contains("Carrying {load}")
 }
 
 test "a forager keeps her number when another lands beside the player" {
@@ -98,6 +114,13 @@ test "no time passes behind the help, or the question about quitting" {
   expect screen_after(each("s?ddd\r", "sqdddn", "s?cfk\r", "sqcfkn")) == screen_after("s")
 }
 
+test "Escape closes either page of the help, or the question about quitting, and no time passes" {
+  opened = "s" + each("?", "?m", "q")
+  expect screen_after(opened) != screen_after("s")
+  expect screen_after(opened + "\x1b") == screen_after("s")
+  expect state_after(opened + "\x1b").game.senses().now == 1
+}
+
 test "q asks before it abandons a summer, unless the terminal is too small to play in" {
   (columns, has_quit) = each((80, false), (79, true))
   var state = state_after("s")
@@ -120,6 +143,12 @@ test "a screen of any size shows the hive, or doesn't let time pass" (columns: u
   fits = columns >= 80 and rows >= 24
   expect frame_after(edit state, "s", (Int(columns), Int(rows))).text().contains(">@<") == fits
   expect (state.game.senses().now == 1) == fits
+}
+
+test "a screen that's too small says so, and shows nothing else" {
+  var state = new_summer()
+  expect frame_after(edit state, "", (79, 24)).text().trim()
+    == "The hive needs a terminal of 80 by 24. Enlarge this one, or press q to quit."
 }
 
 test "no keys leave anything cut off the screen" (seed: u32, choices: List<u8>) {
