@@ -18,8 +18,7 @@
 These are the ones that neither SPEC.md nor README.md gives.
 
 ### The colony
-- Time passes only when I act.
-- A load is up to 6 drops, of sweetness 1 to 9. Its honey is their product. A bee or a cell holds one load.
+- A load is up to 6 drops, of sweetness 1 to 9. A bee or a cell holds one load.
 - A forager dances if she waited at most 7 turns plus her sweetness. She gives up if she waited more than 10 plus twice her sweetness.
 - Every 15 turns a resting forager scouts, taking the five fields in turn. If nobody is resting, that field is still next.
 - Three rich fields bloom one after another, beside a thin near one and a middling far one. The seed decides which flower is which. A fading field makes its foragers late two days before their loads grow thin.

@@ -1,12 +1,40 @@
 # The Receiving Bee
 
-A game for a terminal of at least 80 by 24. In a dark hive, you unload returning foragers and carry their nectar to empty cells. A forager unloaded quickly dances, and recruits others to her flowers. One left waiting gives up on them. You never see outside, but a taste tells you how rich a field is, and late foragers that it's fading. The comb must hold 2400 honey when autumn comes, after 720 turns.
+This is a game for the terminal. You're a bee in a dark hive, who unloads returning foragers and carries their nectar to empty cells. A forager unloaded quickly dances, and recruits others to her flowers. One left waiting gives up on them. So you steer the whole colony's harvest by whom you keep waiting. The comb must hold 2400 honey when autumn comes, after 720 turns.
 
-"Honey counted" adds up the cells as you remember them. The colony eats, and the count misses the meals that you haven't felt, so it can reach 2400 and the colony still die. Store a little extra.
+## Build it, and store a first load
+You need Stet, and a terminal of at least 80 by 24. In this folder, run:
 
     stet build
-    tmp/main        # a summer chosen by chance
-    tmp/main 1      # the summer whose seed is 1
+    tmp/main 1
+
+The number is a seed, and the same seed always gives the same summer. Leave it out for a summer chosen by chance.
+
+The game opens on its help. Press Enter to play, and then `f` to find a forager. Part of the screen now shows this:
+
+       ╱ ╲ ╱ ╲
+      │...│...│ ·   ·
+     ╱ ╲ ╱ ╲ ╱ ╲
+    »>3<│>@<│>r<│ ·
+     ╲ ╱ ╲ ╱ ╲ ╱
+      │...│>z<│ ·   ·
+       ╲ ╱ ╲ ╱
+
+    You meet a forager after 1 turn.
+    Beside you  trip    waited  load   she would
+    3 Bramble   29      0       5 × ?
+
+You are `>@<`, and the forager is `>3<`. She has brought 5 drops from the bramble, and you don't yet know how sweet they are.
+
+1. Press `3` to unload her. The game says "She dances, and calls resting foragers to the bramble!", and the top line shows "Carrying 5 × 9".
+2. Press `c` to carry the load to an empty cell. The game says "You store 45 honey after 5 turns.", and the top line shows "Honey counted 45/2400".
+
+Press `q` and then `y` to quit.
+
+## How to play
+Time passes only when you act. A load makes its drops times its sweetness in honey, so unload sweet loads quickly, and keep thin ones waiting. You never see outside, but a taste tells you how rich a field is, and late foragers tell you that it's fading.
+
+"Honey counted" adds up the cells as you remember them. The colony eats, and the count misses the meals that you haven't felt, so it can reach 2400 and the colony still die. Store a little extra.
 
 | Key | What it does |
 |-|-|
@@ -20,15 +48,16 @@ A game for a terminal of at least 80 by 24. In a dark hive, you unload returning
 | `k` | Keep the foragers beside you waiting, until one changes her mind. |
 | `?`, `q` | Show the help, or quit. In the help, `m` turns the page. |
 
-`c`, `f` and `k` are errands. They cost every turn that they would by hand, and the cells that you stood on have blue walls until time next passes.
+### Errands
+`c`, `f` and `k` are errands, which play several turns for one key. They cost every turn that they would by hand, and the cells that you stood on have blue walls until time next passes.
 - `c` makes for the nearest cell, off the dance floor and the brood, that you don't remember as holding nectar, and judges afresh after each step. It doesn't stop for foragers. If you know of no such cell, you stop and keep your load.
 - `f` walks to the cell where you started the summer, and waits there. It stops as soon as a new forager waits beside you, or after ten waits. Those who were beside you when you pressed it aren't new, even if they're pushed away and come back, so you can turn one down and press `f` again. It's refused if you have a load.
   - Foragers look alike if they have the same flower, trip, drops and wait, and are both untasted or were tasted as equally sweet. `f` counts them, and stops when more of some look are beside you than when you pressed it. So it doesn't stop for one who arrives in place of a look-alike who has left, since you can't tell them apart.
 - `k` waits where you stand, with or without a load. It watches the foragers who are beside you when you press it, except those who would already give up, and stops as soon as one is gone or would do something else if unloaded. So you can take a load without starting a dance. Those who come later don't stop it, and it's refused with nobody to watch. Taste first: `k` knows no more than you do, so it stops whenever an untasted forager may have changed her mind.
 
-For a first load in summer 1, press Enter, then `ssssst3dddd`, and then Space. Or with errands, press Enter, and then `f3c`.
-
 ## What's proved
+`stet prove` proves these rules, within the limits that the next section gives.
+
 **Nectar**
 - Every drop brought home is in a bee, in a cell or recorded as eaten.
 - Nectar is stored only in an empty cell, and never on the dance floor or among the brood. It then stays as it is until it's eaten.
@@ -65,13 +94,24 @@ For a first load in summer 1, press Enter, then `ssssst3dddd`, and then Space. O
 - They say what happens when another bee dances, takes off or unloads a forager. That she gets on with her job, once in each turn, and finds her way, is only tested. So it's only tested that a dance keeps going, and that another receiver ever comes.
 
 ## What's only tested
-- The screen. At each move of one whole summer, it's the same when the fields and everything beyond your touch are swapped for another summer's. It draws cells as you last touched them, and only the bees beside you.
-- That the comb, the table and the keys all number a forager by her side, whoever else is around you.
-- Which cells are an errand's goals, when it's refused, where it stops, and that the hive never refuses one of its actions. Errands are compared with a player who follows their rules by hand, from her senses and memory alone: at each move of one whole summer, in drawn crowds, among drawn look-alikes, and on drawn combs that she misremembers. Both have to leave the same hive and the same memory.
-- Which foragers look alike, that `f` stops for a newcomer who only takes the place of one with another look, and that it stops no sooner than its rules say. Also that an untasted load's sweetness doesn't change where it stops. That's with no other receiver about, since a forager whom one unloads acts on her sweetness, which can change who comes beside you.
-- That `k` stops when a forager is gone, that it stops no sooner than its rules say, and whom it tells of. Also that an untasted forager's sweetness changes neither where it stops nor what it says.
-- An errand's message and its trail.
-- The other keys, the geometry, the fields, when scouts set out and meals are eaten, what you remember of a cell, and which trip you recall as a field's latest.
-- That walks lengthen as the comb fills, and that your choices matter. Bots that choose by taste win at least 16 of 20 summers, and bots that unload just anyone win at most 5. Heeding lateness helps little: a bot that ignores it does nearly as well.
+`stet test --scripts` runs the tests, which try the rules below on chosen and random cases. No proof covers them.
+
+**The screen and the keys**
+- The screen gives away nothing beyond your touch. At each move of one whole summer, it's the same when the fields and the rest of the hive are swapped for another summer's.
+- It draws each cell as you last touched it, and only the bees beside you.
+- The comb, the table and the keys all number a forager by her side, whoever else is around you.
+- The other keys do what this page says, and an errand shows the right message and leaves the right trail.
+
+**Errands**
+- An errand makes for the right cells, is refused when it should be, and stops where it should. The hive never refuses one of its actions. To test that, errands are compared with a player who follows their rules by hand, from her senses and memory alone, and both have to leave the same hive and the same memory. They're compared at each move of one whole summer, in random crowds, among random look-alikes, and on random combs that she misremembers.
+- `f` tells foragers apart by their looks. It stops for a newcomer who only takes the place of one with another look, and it stops no sooner than its rules say.
+- An untasted load's sweetness doesn't change where `f` stops. That's tested with no other receiver about, since a forager whom one unloads decides by her own load, which can change who comes beside you.
+- `k` stops when a forager is gone, stops no sooner than its rules say, and tells of the right forager. An untasted forager's sweetness changes neither where it stops nor what it says.
+
+**The hive and your memory**
+- The comb has the right shape, the fields bloom and fade, and scouts set out and meals are eaten on time.
+- You remember a cell as you last felt it, and recall a field's latest trip as that of the last to land, of the foragers that you've met.
+- Your walks lengthen as the comb fills.
+- Your choices matter. Bots that choose by taste win at least 16 of 20 summers, and bots that unload just anyone win at most 5. Heeding lateness helps little, since a bot that ignores it does nearly as well.
 
 It's checked at run time that a load is handed only to a neighbor who has none, that no bee flies out with a load, and that none lands on another.

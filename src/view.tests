@@ -29,6 +29,21 @@ test "a number unloads that forager, and Space stores her load" {
   expect stored.contains("You store 45 honey.") and stored.contains("Honey counted 45/2400")
 }
 
+test "the first load goes as README.md shows" {
+  met = screen_after("f")
+  expect met.contains("»>3<│>@<│>r<│") and met.contains("│...│>z<│")
+  expect message_of(met) == "You meet a forager after 1 turn."
+  expect forager_rows(met) == ["3 Bramble 29 0 5 × ?"]
+
+  laden = screen_after("f3")
+  expect message_of(laden) == "She dances, and calls resting foragers to the bramble!"
+  expect laden.contains("Carrying 5 × 9")
+
+  stored = screen_after("f3c")
+  expect message_of(stored) == "You store 45 honey after 5 turns."
+  expect stored.contains("Honey counted 45/2400")
+}
+
 test "walking off the comb, or tasting with nobody there, is refused and costs no turn" {
   (keys, key, message) =
     each(("a", "a", "The comb ends here."), ("", "t", "No forager is waiting beside you."))
